@@ -1,0 +1,21 @@
+# Notes
+
+## Open questions about the spec
+- **Which plane is the window in?** It's taken to be a rectangle in the target plane, such as the
+  screen, since that's where a polygon runs off to infinity.
+- **Does a composed map remember the horizons of its two steps?** It's taken not to. It's one map
+  with one horizon of its own, so A to B and then B to C is the same map as A to C. Two photos of a
+  floor then match up in the sky too, though the sky has no place on the floor. A caller who wants
+  the floor's horizon to count maps in two steps.
+- **Is a dented or crossed quadrilateral a fold?** Only if the other one isn't dented or crossed in
+  the same way. So both sets of corners may be listed in reading order, and a mirror image is fine.
+
+## Rules that must always hold
+1. Each of my four corners lands on its match, and straight lines stay straight.
+2. Corners with three in a line, or in an order that would fold the picture, are refused, and I'm
+   told which they are. Other corners are accepted.
+3. I'm never given a position for a point on or beyond the horizon, and never a NaN or an infinity.
+4. The inverse takes a point back to where it came from, and a composed map takes it where the two
+   steps would.
+5. A polygon that needs no trimming keeps its vertex count and order.
+6. A trimmed polygon stays inside my window, and covers just what can be seen of it there.

@@ -1,0 +1,3 @@
+# perspective
+
+A Stet package for the perspective mapping between two quadrilaterals.
