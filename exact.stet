@@ -1,0 +1,72 @@
+// Projective geometry on integers of any size, so that nothing is rounded until an answer leaves.
+// Every finite float is a fraction, and a Vector holds two of them over one denominator.
+import big { Integer }
+import ./shapes { NumberError, Point }
+
+// A Vector stands for one of three things, and multiplying it by a positive number changes none:
+// - the point (x / w, y / w), if its weight w is positive
+// - the direction (x, y), if w is 0
+// - the line on which `dot` with a point is 0, whose positive side is its inside
+pub data Vector { x: Integer, y: Integer, w: Integer }
+
+pub fn Vector.of_point(point: Point) -> Vector fails NumberError {
+  claim fails == not point.is_finite()
+
+  if not point.is_finite() { fail :not_finite }
+  (x, x_exponent) = split_float(point.x)
+  (y, y_exponent) = split_float(point.y)
+  lowest = min(min(x_exponent, y_exponent), 0)
+  Vector {
+    x: Integer.from_int(x).shl(x_exponent - lowest),
+    y: Integer.from_int(y).shl(y_exponent - lowest),
+    w: Integer.from_int(1).shl(-lowest),
+  }
+}
+
+// Returns the integer and the exponent for which a finite number is integer * 2^exponent.
+fn split_float(number: F64) -> (Int, Int) {
+  claim -1200 <= result.1 <= 1200
+
+  (fraction, exponent) = number.frexp()
+  (fraction.ldexp(53).to_int() else panic("the number is finite"), exponent - 53)
+}
+
+// Returns the nearest Point, or none if the weight isn't positive. In a map's output, that means
+// on or beyond the horizon, where dividing would give a position that looks ordinary and is wrong.
+pub fn Vector.to_point(self) -> Point? fails NumberError {
+  claim (succeeds and result is none) == (@w.value() <= 0)
+
+  if @w.sign() <= 0 { return none }
+  Point { x: quotient(@x, @w), y: quotient(@y, @w) }
+}
+
+// Returns the float that's nearest to a fraction.
+pub fn quotient(numerator: Integer, denominator: Integer) -> F64 fails NumberError {
+  require not denominator.is_zero()
+
+  numerator.divide_to_float(denominator) else fail :too_large
+}
+
+pub fn Vector.scale(self, factor: Integer) -> Vector {
+  Vector { x: @x.mul(factor), y: @y.mul(factor), w: @w.mul(factor) }
+}
+
+pub fn Vector.add(self, other: Vector) -> Vector {
+  Vector { x: @x.add(other.x), y: @y.add(other.y), w: @w.add(other.w) }
+}
+
+pub fn Vector.dot(self, other: Vector) -> Integer {
+  @x.mul(other.x).add(@y.mul(other.y)).add(@w.mul(other.w))
+}
+
+// For two points, this is the line through them, with its inside on the left if y points up.
+pub fn Vector.cross(self, other: Vector) -> Vector {
+  Vector {
+    x: @y.mul(other.w).sub(@w.mul(other.y)),
+    y: @w.mul(other.x).sub(@x.mul(other.w)),
+    w: @x.mul(other.y).sub(@y.mul(other.x)),
+  }
+}
+
+// Positive if a path through three points turns left, negative if it turns right, and else 0.
+pub fn turn(a: Vector, b: Vector, c: Vector) -> Integer { a.cross(b).dot(c) }
