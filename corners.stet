@@ -1,0 +1,99 @@
+// Decides whether two sets of four corners can be matched, and names the corners at fault if not.
+import arrays
+import big
+import ./exact { Vector, turn }
+import ./shapes { Point }
+
+// Three corners count as in a line if changing their coordinates by about 2^-50 of their size would
+// put them in one. Decimals such as 0.1 and 0.3 are rounded before they get here, and a map that
+// was built from that rounding would be noise.
+const trusted_bits = 50
+
+pub type Plane = source | target
+
+// A corner is named by its place in the list that the caller gave.
+pub type Corner = first | second | third | fourth
+
+pub type CornerError =
+  | not_finite(Plane, Corner)
+  | in_line(Plane, [Corner; 3])
+  // The one or two corners at which the outlines bend differently, compared with the other corners.
+  | folded(List<Corner>)
+
+pub CornerError is Shown {
+  fn text(self) -> Text {
+    match self {
+      :not_finite(plane, corner) => "the {plane.name}'s {corner.name} corner is NaN or infinite"
+      :in_line(plane, [a, b, c]) =>
+        "the {plane.name}'s {a.name}, {b.name} and {c.name} corners are in a line"
+      :folded(corners) => {
+        names = corners.map(corner => corner.name).join(" and ")
+        noun = if corners.size == 1 { "corner" } else { "corners" }
+        "the picture would fold at the {names} {noun}"
+      }
+    }
+  }
+}
+
+// Returns the source's and the target's corners as Vectors, if a map can match them without a fold.
+pub fn check(source: [Point; 4], target: [Point; 4]) -> ([Vector; 4], [Vector; 4])
+    fails CornerError {
+  from = check_quadrilateral(:source, source)
+  to = check_quadrilateral(:target, target)
+  folds = folded_corners(left_turns(from), left_turns(to))
+  if not folds.is_empty() { fail :folded(folds) }
+  (from, to)
+}
+
+fn check_quadrilateral(plane: Plane, points: [Point; 4]) -> [Vector; 4] fails CornerError {
+  corners = [
+    exact_corner(plane, :first, points),
+    exact_corner(plane, :second, points),
+    exact_corner(plane, :third, points),
+    exact_corner(plane, :fourth, points),
+  ]
+
+  for [a, b, c] in triples {
+    if is_in_line(corners[Int(a)], corners[Int(b)], corners[Int(c)]) {
+      fail :in_line(plane, [a, b, c])
+    }
+  }
+
+  corners
+}
+
+const triples: [[Corner; 3]; 4] = [
+  [:first, :second, :third],
+  [:first, :second, :fourth],
+  [:first, :third, :fourth],
+  [:second, :third, :fourth],
+]
+
+fn exact_corner(plane: Plane, corner: Corner, points: [Point; 4]) -> Vector fails CornerError {
+  Vector.of_point(points[Int(corner)]) catch _ { fail :not_finite(plane, corner) }
+}
+
+fn is_in_line(a: Vector, b: Vector, c: Vector) -> Bool {
+  claim if turn(a, b, c).is_zero() { result }
+
+  // Each coordinate's size, times how fast the turn changes with that coordinate.
+  var leeway = big.Nat.zero()
+  for (corner, opposite) in [(a, b.cross(c)), (b, c.cross(a)), (c, a.cross(b))] {
+    leeway = leeway.add(corner.x.mul(opposite.x).magnitude).add(corner.y.mul(opposite.y).magnitude)
+  }
+
+  turn(a, b, c).magnitude.compare(leeway.shr(trusted_bits)) <= 0
+}
+
+fn left_turns(corners: [Vector; 4]) -> [Bool; 4] {
+  [a, b, c, d] = corners
+  arrays.map([turn(d, a, b), turn(a, b, c), turn(b, c, d), turn(c, d, a)], t => t.sign() > 0)
+}
+
+// A map keeps the direction of every turn on one side of its horizon, or as a mirror reverses every
+// one. So if only some are reversed, the horizon runs between the corners. This returns the odd one
+// out, or if it's two against two, the pair whose turns are reversed.
+fn folded_corners(source_turns: [Bool; 4], target_turns: [Bool; 4]) -> List<Corner> {
+  reversed = Corner.all.filter(corner => source_turns[Int(corner)] != target_turns[Int(corner)])
+  if reversed.size <= 2 { reversed } else { Corner.all.filter(corner => not reversed.has(corner)) }
+}
