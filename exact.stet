@@ -51,6 +51,8 @@ pub fn Vector.scale(self, factor: Integer) -> Vector {
   Vector { x: @x.mul(factor), y: @y.mul(factor), w: @w.mul(factor) }
 }
 
+pub fn Vector.negated(self) -> Vector { Vector { x: @x.neg(), y: @y.neg(), w: @w.neg() } }
+
 pub fn Vector.add(self, other: Vector) -> Vector {
   Vector { x: @x.add(other.x), y: @y.add(other.y), w: @w.add(other.w) }
 }

@@ -1,5 +1,6 @@
 // Shapes that the tests share.
 import arrays
+import random
 import ./shapes { Point, point }
 
 pub const square = [point(0, 0), point(1, 0), point(1, 1), point(0, 1)]
@@ -9,4 +10,22 @@ pub const dart = [point(0, 0), point(4, 0), point(1, 1), point(0, 4)]
 
 pub fn reordered(corners: [Point; 4], order: [Int; 4]) -> [Point; 4] {
   arrays.map(order, index => corners[index])
+}
+
+// A road that narrows into the distance. Flattening it to `square` divides by 1 - y / 4, so that
+// map's horizon is y = 4, and it takes (x, y) to ((x + 4 - y) / (8 - 2y), y / (4 - y)).
+pub const road = [point(-4, 0), point(4, 0), point(2, 2), point(-2, 2)]
+
+// Returns four corners around a circle, in either direction, whose coordinates use all 53 bits.
+pub fn random_corners(edit rng: random.Rng) -> [Point; 4] {
+  center = random_point(edit rng, 2)
+  (start, spin) = (rng.float() * 6, if rng.chance(0.5) { 1.5 } else { -1.5 })
+  arrays.map([0.0, 1.0, 2.0, 3.0], step => {
+    angle = start + spin * (step + 0.8 * rng.float())
+    center + point(angle.cos(), angle.sin())
+  })
+}
+
+pub fn random_point(edit rng: random.Rng, reach: F64) -> Point {
+  point(rng.float() * 2 - 1, rng.float() * 2 - 1) * reach
 }
