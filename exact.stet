@@ -47,6 +47,11 @@ pub fn quotient(numerator: Integer, denominator: Integer) -> F64 fails NumberErr
   numerator.divide_to_float(denominator) else fail :too_large
 }
 
+// Returns whichever of x and y is larger in size, without its sign.
+pub fn Vector.largest_of_x_and_y(self) -> Integer {
+  if @x.magnitude.compare(@y.magnitude) >= 0 { @x.abs() } else { @y.abs() }
+}
+
 pub fn Vector.scale(self, factor: Integer) -> Vector {
   Vector { x: @x.mul(factor), y: @y.mul(factor), w: @w.mul(factor) }
 }

@@ -3,8 +3,21 @@
 import big { Integer }
 import ./exact { Vector, turn }
 
+// How many bits of precision a long chain of composed maps keeps. Floats run from 2^-1074 to
+// 2^1024, so an error this small moves none of them by as much as the smallest.
+const kept_bits = 4096
+
 // Each row gives one part of the output, so `w` is also the horizon, as a line.
 pub data Matrix { x: Vector, y: Vector, w: Vector }
+
+pub fn Matrix.identity() -> Matrix {
+  (zero, one) = (Integer.from_int(0), Integer.from_int(1))
+  Matrix {
+    x: Vector { x: one, y: zero, w: zero },
+    y: Vector { x: zero, y: one, w: zero },
+    w: Vector { x: zero, y: zero, w: one },
+  }
+}
 
 pub fn Matrix.apply(self, vector: Vector) -> Vector {
   Vector { x: @x.dot(vector), y: @y.dot(vector), w: @w.dot(vector) }
@@ -38,6 +51,14 @@ pub fn Matrix.pull_back(self, line: Vector) -> Vector {
   @x.scale(line.x).add(@y.scale(line.y)).add(@w.scale(line.w))
 }
 
+// Returns a positive multiple of the inverse, so that what was in front is still in front.
+pub fn Matrix.inverse(self) -> Matrix {
+  adjugate = Matrix { x: @y.cross(@w), y: @w.cross(@x), w: @x.cross(@y) }.transposed()
+  if @determinant().negative { adjugate.negated() } else { adjugate }
+}
+
+pub fn Matrix.determinant(self) -> Integer { turn(@x, @y, @w) }
+
 fn Matrix.transposed(self) -> Matrix {
   Matrix {
     x: Vector { x: @x.x, y: @y.x, w: @w.x },
@@ -54,6 +75,22 @@ pub fn Matrix.reduced(self) -> Matrix {
   for entry in @entries() { common = common.gcd(entry.magnitude) }
   divisor = common.to_integer()
   @map(entry => entry.div_rem_truncated(divisor)?.quotient else panic("the matrix isn't all zeros"))
+}
+
+// Drops the low bits that no float could notice. Without this, each map in a chain would make the
+// entries longer, and composing the next one slower. The error is measured against the inverse, and
+// not the largest entry, so the matrix can't become singular however hard it squeezes the plane.
+pub fn Matrix.shortened(self) -> Matrix {
+  if @bit_length() <= kept_bits { return self }
+  spare = @determinant().magnitude.bit_length() - @inverse().bit_length() - kept_bits
+  if spare <= 0 { return self }
+  @map(entry => Integer.from_sign_and_magnitude(entry.negative, entry.magnitude.shr(spare)))
+}
+
+pub fn Matrix.bit_length(self) -> Int {
+  var longest = 0
+  for entry in @entries() { longest = max(longest, entry.magnitude.bit_length()) }
+  longest
 }
 
 fn Matrix.entries(self) -> [Integer; 9] { [@x.x, @x.y, @x.w, @y.x, @y.y, @y.w, @w.x, @w.y, @w.w] }

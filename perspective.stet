@@ -8,8 +8,9 @@
 
 pub module
 
+import arrays
 import ./corners
-import ./exact { Vector }
+import ./exact { Vector, quotient }
 import ./matrix { Matrix }
 import ./shapes
 
@@ -32,9 +33,32 @@ pub fn Homography.between(source: [Point; 4], target: [Point; 4]) -> Homography 
   Homography.of(Matrix.matching(from, to))
 }
 
+// Returns the map that leaves every point where it is.
+pub fn Homography.identity() -> Homography { Homography.of(Matrix.identity()) }
+
+// Returns the map from the target back to the source. Every map has one.
+pub fn Homography.inverse(self) -> Homography { Homography.of(@exact.inverse()) }
+
+// Returns the map that applies this one and then `next`. It has a horizon of its own, so it may
+// give a position to a point that has none after the first step alone.
+pub fn Homography.then(self, next: Homography) -> Homography {
+  Homography.of(@exact.then(next.exact).shortened())
+}
+
 fn Homography.of(matrix: Matrix) -> Homography { Homography { exact: matrix.reduced() } }
 
 // Returns where a point lands, or none if it's on or beyond the horizon.
 pub fn Homography.map_point(self, at: Point) -> Point? fails NumberError {
   @exact.apply(Vector.of_point(at)).to_point()
+}
+
+// Returns the map's matrix by rows, for a shader or another library. It multiplies the column
+// (x, y, 1), and the product's last part is positive in front of the horizon. The bottom right
+// entry is 1, or -1 if the origin is beyond the horizon, or 0 if it's on it.
+pub fn Homography.matrix(self) -> [[F64; 3]; 3] fails NumberError {
+  horizon = @exact.w
+  unit = if horizon.w.is_zero() { horizon.largest_of_x_and_y() } else { horizon.w.abs() }
+  arrays.map([@exact.x, @exact.y, horizon], row => {
+    [quotient(row.x, unit), quotient(row.y, unit), quotient(row.w, unit)]
+  })
 }

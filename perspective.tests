@@ -1,6 +1,6 @@
 import arrays
 import random
-import ./helpers { random_corners, road, square }
+import ./helpers { random_corners, random_point, road, square }
 
 test "the middle of a page is where its diagonals cross" {
   expect Homography.between(square, road).map_point(point(0.5, 0.5)) == point(0, 4.0 / 3.0)
@@ -38,4 +38,65 @@ test "a NaN, an infinity or an answer that's too large is refused" {
   flatten = Homography.between(road, square)
   expect flatten.map_point(point(each(F64.nan(), F64.infinity()), 0)) fails :not_finite
   expect flatten.map_point(point(1e308, 3.99)) fails :too_large
+}
+
+test "the inverse is the map between the same corners the other way" (seed: u32) {
+  var rng = random.new(seed)
+  (a, b) = (random_corners(edit rng), random_corners(edit rng))
+  map = Homography.between(a, b)
+  expect map.inverse() == Homography.between(b, a)
+  expect map.then(map.inverse()) == Homography.identity()
+}
+
+test "A to B and then B to C is A to C" (seed: u32) {
+  var rng = random.new(seed)
+  (a, b, c) = (random_corners(edit rng), random_corners(edit rng), random_corners(edit rng))
+  expect Homography.between(a, b).then(Homography.between(b, c)) == Homography.between(a, c)
+}
+
+test "a composed map applies its own step first" {
+  shift = Homography.between(square, arrays.map(square, p => p + point(1, 0)))
+  double = Homography.between(square, arrays.map(square, p => p * 2))
+  expect shift.then(double).map_point(point(3, 5)) == point(8, 10)
+  expect double.then(shift).map_point(point(3, 5)) == point(7, 10)
+}
+
+test "a composed map has its own horizon" {
+  flatten = Homography.between(road, square)
+  sky = point(0, 9)
+  expect flatten.map_point(sky) is none
+  expect flatten.then(flatten.inverse()).map_point(sky) == sky
+}
+
+test "a long chain stays short, and gives the exact chain's answers" {
+  var rng = random.new(1), chain = Homography.identity(), unrounded = Matrix.identity()
+  for _ in 0..60 {
+    step = Homography.between(square, arrays.map(square, p => p + random_point(edit rng, 0.01)))
+    chain = chain.then(step)
+    unrounded = unrounded.then(step.exact)
+  }
+
+  expect chain.exact.bit_length() < 4200 and unrounded.bit_length() > 8000
+  for _ in 0..100 {
+    at = random_point(edit rng, 100)
+    expect chain.map_point(at) == unrounded.apply(Vector.of_point(at)).to_point()
+  }
+}
+
+test "a chain that squeezes the plane far past any float can still be undone" {
+  squeeze = Homography.between(square, arrays.map(square, p => point(p.x, p.y * 1e-300)))
+  var chain = Homography.between(road, square)
+  for _ in 0..8 { chain = chain.then(squeeze) }
+  for _ in 0..8 { chain = chain.then(squeeze.inverse()) }
+  expect chain.map_point(point(1, 3)) == point(1, 3)
+}
+
+test "the matrix is scaled by its last entry, and keeps its sign" {
+  expect Homography.identity().matrix() == [[1, 0, 0], [0, 1, 0], [0, 0, 1]]
+  expect Homography.between(road, square).matrix()
+    == [[0.125, -0.125, 0.5], [0, 0.25, 0], [0, -0.25, 1]]
+  expect Homography.between(arrays.map(road, p => p - point(0, 4)), square).matrix()[2]
+    == [0, -1, 0]
+  expect Homography.between(arrays.map(road, p => p - point(0, 6)), square).matrix()[2]
+    == [0, -0.5, -1]
 }
