@@ -12,6 +12,7 @@ import arrays
 import ./corners
 import ./exact { Vector, quotient }
 import ./matrix { Matrix }
+import ./quick { QuickMatrix }
 import ./shapes
 
 pub type Point = shapes.Point
@@ -22,7 +23,7 @@ pub type CornerError = corners.CornerError
 
 pub fn point(x: F64, y: F64) -> Point { shapes.point(x, y) }
 
-pub type Homography { exact: Matrix }
+pub type Homography { exact: Matrix, quick: QuickMatrix }
 
 pub Homography is Equal
 
@@ -45,11 +46,18 @@ pub fn Homography.then(self, next: Homography) -> Homography {
   Homography.of(@exact.then(next.exact).shortened())
 }
 
-fn Homography.of(matrix: Matrix) -> Homography { Homography { exact: matrix.reduced() } }
+fn Homography.of(matrix: Matrix) -> Homography {
+  reduced = matrix.reduced()
+  Homography { exact: reduced, quick: QuickMatrix.of(reduced) }
+}
 
 // Returns where a point lands, or none if it's on or beyond the horizon.
 pub fn Homography.map_point(self, at: Point) -> Point? fails NumberError {
-  @exact.apply(Vector.of_point(at)).to_point()
+  match @quick.map_point(at) {
+    :position(position) => position
+    :beyond_horizon => none
+    :unsure => @exact.apply(Vector.of_point(at)).to_point()
+  }
 }
 
 // Returns the map's matrix by rows, for a shader or another library. It multiplies the column
