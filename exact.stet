@@ -1,7 +1,7 @@
 // Projective geometry on integers of any size, so that nothing is rounded until an answer leaves.
 // Every finite float is a fraction, and a Vector holds two of them over one denominator.
 import big { Integer }
-import ./shapes { NumberError, Point }
+import ./shapes { Line, NumberError, Point, ZeroDirection }
 
 // A Vector stands for one of three things, and multiplying it by a positive number changes none:
 // - the point (x / w, y / w), if its weight w is positive
@@ -23,6 +23,11 @@ pub fn Vector.of_point(point: Point) -> Vector fails NumberError {
   }
 }
 
+pub fn Vector.of_direction(direction: Point) -> Vector fails NumberError | ZeroDirection {
+  if direction.x == 0 and direction.y == 0 { fail ZeroDirection {} }
+  Vector { ..Vector.of_point(direction), w: Integer.from_int(0) }
+}
+
 // Returns the integer and the exponent for which a finite number is integer * 2^exponent.
 fn split_float(number: F64) -> (Int, Int) {
   claim -1200 <= result.1 <= 1200
@@ -38,6 +43,19 @@ pub fn Vector.to_point(self) -> Point? fails NumberError {
 
   if @w.sign() <= 0 { return none }
   Point { x: quotient(@x, @w), y: quotient(@y, @w) }
+}
+
+// Returns none for the line at infinity, which has no points.
+pub fn Vector.to_line(self) -> Line? fails NumberError {
+  nearest = Vector { x: @x.mul(@w).neg(), y: @y.mul(@w).neg(), w: @x.mul(@x).add(@y.mul(@y)) }
+  Line { through: try nearest.to_point(), direction: @line_direction() }
+}
+
+// Returns the direction of length 1 that runs along a line, with its inside on the left.
+pub fn Vector.line_direction(self) -> Point fails NumberError {
+  unit = @largest_of_x_and_y()
+  direction = Point { x: quotient(@y, unit), y: quotient(@x.neg(), unit) }
+  direction / direction.length()
 }
 
 // Returns the float that's nearest to a fraction.

@@ -8,6 +8,8 @@
 
 pub module
 
+part lines
+
 import arrays
 import ./corners
 import ./exact { Vector, quotient }
@@ -16,7 +18,11 @@ import ./quick { QuickMatrix }
 import ./shapes
 
 pub type Point = shapes.Point
+pub type Segment = shapes.Segment
+pub type Ray = shapes.Ray
+pub type Line = shapes.Line
 pub type NumberError = shapes.NumberError
+pub type ZeroDirection = shapes.ZeroDirection
 pub type Plane = corners.Plane
 pub type Corner = corners.Corner
 pub type CornerError = corners.CornerError

@@ -17,3 +17,18 @@ pub NumberError is Shown {
     }
   }
 }
+
+pub data Segment { from: Point, to: Point }
+
+// Starts at a point, and goes on forever in one direction.
+pub data Ray { from: Point, direction: Point }
+
+// Goes on forever both ways. A line that's passed in may have a direction of any length but 0. One
+// that's returned has a direction of length 1, and `through` is its nearest point to the origin.
+pub data Line { through: Point, direction: Point }
+
+pub data ZeroDirection {}
+
+pub ZeroDirection is Shown {
+  fn text(self) -> Text { "a direction can't be (0, 0)" }
+}
