@@ -8,7 +8,7 @@
 
 pub module
 
-part lines
+part lines, magnification
 
 import arrays
 import ./corners
