@@ -8,7 +8,7 @@
 
 pub module
 
-part lines, magnification
+part lines, magnification, polygons
 
 import arrays
 import ./corners
@@ -16,6 +16,7 @@ import ./exact { Vector, quotient }
 import ./matrix { Matrix }
 import ./quick { QuickMatrix }
 import ./shapes
+import ./trim
 
 pub type Point = shapes.Point
 pub type Segment = shapes.Segment

@@ -1,0 +1,85 @@
+// Polygons, and the window that they're trimmed to.
+part of perspective
+
+// A rectangle in the target plane, such as the screen. It includes its edges.
+pub type Window { pub readonly low: Point, pub readonly high: Point }
+  claim @low.is_finite() and @high.is_finite() and @low.x < @high.x and @low.y < @high.y
+
+pub data EmptyWindow {}
+
+pub EmptyWindow is Shown {
+  fn text(self) -> Text { "a window needs a width and a height" }
+}
+
+// Takes two opposite corners, in either order.
+pub fn Window.new(corner: Point, opposite: Point) -> Window fails NumberError | EmptyWindow {
+  if not (corner.is_finite() and opposite.is_finite()) { fail NumberError.not_finite }
+  if corner.x == opposite.x or corner.y == opposite.y { fail EmptyWindow {} }
+  Window { low: corner.min(opposite), high: corner.max(opposite) }
+}
+
+pub fn Window.has(self, at: Point) -> Bool {
+  @low.x <= at.x <= @high.x and @low.y <= at.y <= @high.y
+}
+
+pub type PolygonImage =
+  | whole(List<Point>)          // Each vertex's image, in the same order.
+  | trimmed(List<List<Point>>)  // What's in the window, which may be several pieces.
+  | hidden
+
+// Returns the polygons to draw.
+pub fn PolygonImage.pieces(take self) -> List<List<Point>> {
+  match take self {
+    :whole(vertices) => [vertices]
+    :trimmed(pieces) => pieces
+    :hidden => []
+  }
+}
+
+// Maps a polygon whole if every vertex has a position, even one outside the window. If it reaches
+// the horizon, or goes further than a float can, it's trimmed to the window.
+pub fn Homography.map_polygon(self, polygon: [Point], window: Window) -> PolygonImage
+    fails NumberError {
+  if @map_vertices(polygon) is some(vertices) { return :whole(vertices) }
+  @trim_polygon(polygon, window)
+}
+
+// Returns none unless every vertex has a position.
+fn Homography.map_vertices(self, polygon: [Point]) -> List<Point>? fails NumberError {
+  var vertices = List<Point>()
+  for vertex in polygon {
+    vertices.push(try (@map_point(vertex) catch :too_large { none }))
+  }
+
+  vertices
+}
+
+fn Homography.trim_polygon(self, polygon: [Point], window: Window) -> PolygonImage
+    fails NumberError {
+  cut = trim.polygon(polygon.map(vertex => Vector.of_point(vertex)), @source_edges(window))
+  var pieces = List<List<Point>>()
+  for piece in cut {
+    // A cut through a vertex repeats it, and rounding can merge neighbors or collapse a sliver.
+    var vertices = piece.map(vertex => @visible_image(vertex))
+    vertices.dedup()
+    if vertices.first() == vertices.last() { _ = vertices.pop() }
+    if vertices.size >= 3 { pieces.push(vertices) }
+  }
+
+  if pieces.is_empty() { :hidden } else { :trimmed(pieces) }
+}
+
+// Returns the window's edges as lines in the source. Whatever is inside all four is in front of the
+// horizon, since beyond it the left edge's inside and the right edge's don't overlap.
+fn Homography.source_edges(self, window: Window) -> [Vector; 4] fails NumberError {
+  (low, high) = (window.low, window.high)
+  [a, b, c, d] = [low, point(high.x, low.y), high, point(low.x, high.y)]
+  arrays.map([(a, b), (b, c), (c, d), (d, a)], ((from, to)) => {
+    @exact.pull_back(Vector.of_point(from).cross(Vector.of_point(to)))
+  })
+}
+
+// Maps a point that's inside the window's edges. They're floats, so rounding can't cross them.
+fn Homography.visible_image(self, at: Vector) -> Point fails NumberError {
+  @exact.apply(at).to_point() else panic("what's in the window is in front of the horizon")
+}

@@ -1,0 +1,109 @@
+import arrays
+import perspective { EmptyWindow, Homography, NumberError, Point, Window, point }
+import random
+import ../helpers { random_corners, random_point, road, square }
+
+fn flatten() -> Homography { Homography.between(road, square) }
+
+fn window() -> Window { Window(point(-1, -1), point(2, 3)) }
+
+test "a polygon in front keeps every vertex in order, even a repeated one or one out of view" {
+  expect flatten().map_polygon([road[2], road[2], point(0, 2), road[3], point(99, 3)], window())
+    == :whole([square[2], square[2], point(0.5, 1), square[3], point(50, 3)])
+  expect flatten().map_polygon([], window()) == :whole([])
+}
+
+test "a road that reaches the horizon is trimmed to the window" {
+  to_horizon = [road[0], road[1], point(0, 4)]
+  past_horizon = [road[0], road[1], point(-4, 8), point(4, 8)]
+  expect flatten().map_polygon(each(copy to_horizon[..], copy past_horizon[..]), window())
+    == :trimmed([[point(0, 3), point(0, 0), point(1, 0), point(1, 3)]])
+}
+
+test "a polygon that covers everything becomes the window" {
+  size = each(1e4, 1e308)
+  everything = arrays.map(square, p => (p - 0.5) * size)
+  view = Window(point(-1, 0), point(2, 3))
+  expect flatten().map_polygon(everything, view) is :trimmed([corners])
+    and corners.size == 4
+    and [point(-1, 0), point(2, 0), point(2, 3), point(-1, 3)].all(corner => corners.has(corner))
+}
+
+test "a polygon beyond the horizon, or that crosses it out of view, is hidden" {
+  expect flatten().map_polygon([point(0, 4), point(9, 9), point(-9, 9)], window()) == :hidden
+  expect flatten().map_polygon([point(90, 0), point(99, 0), point(99, 9)], window()) == :hidden
+}
+
+test "two legs that join beyond the horizon are two pieces" {
+  legs = [point(-4, 0), point(-2, 0), point(0, 5), point(2, 0), point(4, 0), point(0, 6)]
+  expect flatten().map_polygon(legs, window()).pieces().size == 2
+}
+
+test "a polygon that goes further than a float can is trimmed" {
+  expect flatten().map_polygon([road[0], road[1], point(1e308, 3.99)], window()) is :trimmed(_)
+}
+
+test "a vertex that isn't finite is refused, even after one beyond the horizon" {
+  polygon = [point(0, each(0, 9)), road[0], point(F64.nan(), 0)]
+  expect flatten().map_polygon(polygon, window()) fails :not_finite
+}
+
+test "a window takes its corners in either order, and needs an area" {
+  either = Window(point(2, -1), point(-1, 3))
+  expect either.low == point(-1, -1) and either.high == point(2, 3)
+  expect Window(point(0, 0), each(point(0, 1), point(1, 0))) fails EmptyWindow {}
+  expect Window(point(0, 0), point(F64.infinity(), 1)) fails NumberError.not_finite
+}
+
+// How many times an outline goes around a point, with one direction counting as negative.
+fn winding(polygon: [Point], at: Point) -> Int {
+  var total = 0
+  for index, from in polygon {
+    to = polygon[(index + 1) % polygon.size]
+    side = (to - from).cross(at - from)
+    if from.y <= at.y < to.y and side > 0 { total += 1 }
+    if to.y <= at.y < from.y and side < 0 { total -= 1 }
+  }
+
+  total
+}
+
+// Spots in the window have to be covered just as often as the spots that they came from.
+fn expect_same_cover(
+  map: Homography,
+  polygon: [Point],
+  pieces: [List<Point>],
+  edit rng: random.Rng,
+) {
+  expect pieces.all(piece => piece.size >= 3 and piece.all(vertex => window().has(vertex)))
+  back = map.inverse()
+  for _ in 0..40 {
+    spot = point(rng.float() * 3 - 1, rng.float() * 4 - 1)
+    covered = pieces.sum(piece => winding(piece, spot))
+    if back.map_point(spot) is some(origin) {
+      is_mirrored = map.magnification(origin)?.is_mirrored == true
+      expect covered == winding(polygon, origin) * (if is_mirrored { -1 } else { 1 })
+    } else {
+      expect covered == 0
+    }
+  }
+}
+
+test "any outline, even one that crosses itself, covers what it did" (seed: u32) {
+  var rng = random.new(seed)
+  map = Homography.between(random_corners(edit rng), random_corners(edit rng))
+  polygon = List.filled_by(3 + rng.below(10), _ => random_point(edit rng, 6))
+  match map.map_polygon(polygon, window()) {
+    :whole(vertices) => expect polygon.map(p => map.map_point(p)) == vertices.map(p => some(p))
+    :trimmed(pieces) => expect_same_cover(map, polygon, pieces, edit rng)
+    :hidden => expect_same_cover(map, polygon, [], edit rng)
+  }
+}
+
+// On this grid, many vertices fall exactly on the horizon, on the window's edges or on each other.
+test "outlines on a coarse grid cover what they did" (seed: u32) {
+  var rng = random.new(seed)
+  polygon = [point(F64(rng.below(9)) - 4, 4)]
+    + List.filled_by(2 + rng.below(10), _ => point(F64(rng.below(9)) - 4, F64(rng.below(6))))
+  expect_same_cover(flatten(), polygon, flatten().map_polygon(polygon, window()).pieces(), edit rng)
+}
