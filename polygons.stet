@@ -44,6 +44,32 @@ pub fn Homography.map_polygon(self, polygon: [Point], window: Window) -> Polygon
   @trim_polygon(polygon, window)
 }
 
+// Like `map_polygon`, but also trims a polygon that only leaves the window. That suits drawing,
+// since a vertex just short of the horizon has a position that's too large for most renderers.
+pub fn Homography.map_polygon_within(self, polygon: [Point], window: Window) -> PolygonImage
+    fails NumberError {
+  if @map_vertices(polygon) is some(vertices) and vertices.all(vertex => window.has(vertex)) {
+    return :whole(vertices)
+  }
+
+  @trim_polygon(polygon, window)
+}
+
+// Returns the part of a segment's image that's in the window, running the same way, if there is
+// one.
+pub fn Homography.map_segment_within(self, segment: Segment, window: Window) -> Segment?
+    fails NumberError {
+  if @map_vertices([segment.from, segment.to]) is some([from, to])
+      and window.has(from)
+      and window.has(to) {
+    return Segment { from, to }
+  }
+
+  (start, end) = (Vector.of_point(segment.from), Vector.of_point(segment.to))
+  (from, to) = try trim.segment(start, end, @source_edges(window))
+  Segment { from: @visible_image(from), to: @visible_image(to) }
+}
+
 // Returns none unless every vertex has a position.
 fn Homography.map_vertices(self, polygon: [Point]) -> List<Point>? fails NumberError {
   var vertices = List<Point>()

@@ -1,6 +1,22 @@
-// Cuts polygons along lines, exactly. Every vertex here is a point, with a positive weight.
+// Cuts segments and polygons along lines, exactly. Every vertex here is a point, with a positive
+// weight.
 import big { Integer }
 import ./exact { Vector }
+
+// Returns the ends of the part of a segment that isn't outside any line.
+pub fn segment(take start: Vector, take end: Vector, lines: [Vector]) -> (Vector, Vector)? {
+  var from = start, to = end
+  for line in lines {
+    match (line.dot(from).negative, line.dot(to).negative) {
+      (true, true) => return none
+      (true, false) => from = crossing(to, from, line)
+      (false, true) => to = crossing(from, to, line)
+      (false, false) => {}
+    }
+  }
+
+  (from, to)
+}
 
 // Returns the pieces of a polygon that are on the inside of every line.
 pub fn polygon(take vertices: List<Vector>, lines: [Vector]) -> List<List<Vector>> {
@@ -35,7 +51,7 @@ fn cut(take vertices: List<Vector>, line: Vector) -> List<List<Vector>> {
   join(runs, line)
 }
 
-// Returns where the edge from a point that's inside a line to one that isn't meets it.
+// Returns where an edge meets a line. One of its ends may be on the line, but not both.
 fn crossing(inside: Vector, outside: Vector, line: Vector) -> Vector {
   inside.scale(line.dot(outside).neg()).add(outside.scale(line.dot(inside)))
 }

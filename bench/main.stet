@@ -1,6 +1,7 @@
-// Times the package on a photo's worth of points, and on a long chain of maps.
+// Times the package on a photo's worth of points, a large polygon and a long chain of maps.
 import arrays
-import perspective { Homography, point }
+import math
+import perspective { Homography, Window, point }
 
 const photo = [
   point(412.3, 288.1),
@@ -22,6 +23,16 @@ fn main() {
     }
 
     total.x + total.y
+  })
+
+  // Each of the star's spikes reaches far past the photo, and many cross the horizon.
+  star = List.filled_by(200_000, index => {
+    angle = F64(index) * math.tau / 200_000
+    point(2000, 1500) + point(angle.cos(), angle.sin()) * (if index % 2 == 0 { 900.0 } else { 1e5 })
+  })
+
+  time("a star of 200,000 vertices, trimmed", () => {
+    F64(flatten.map_polygon(star, Window(page[0], page[2])).pieces().sum(piece => piece.size))
   })
 
   time("10,000 maps, built and chained", () => {

@@ -1,5 +1,5 @@
 import arrays
-import perspective { EmptyWindow, Homography, NumberError, Point, Window, point }
+import perspective { EmptyWindow, Homography, NumberError, Point, Segment, Window, point }
 import random
 import ../helpers { random_corners, random_point, road, square }
 
@@ -55,6 +55,27 @@ test "a window takes its corners in either order, and needs an area" {
   expect Window(point(0, 0), point(F64.infinity(), 1)) fails NumberError.not_finite
 }
 
+test "within a window, a polygon that touches its edges is whole, and one that leaves is trimmed" {
+  expect flatten().map_polygon_within(road, Window(square[0], square[2])) == :whole(copy square[..])
+  expect flatten().map_polygon_within(road, Window(point(0, 0), point(1, 0.5)))
+    == :trimmed([[point(0, 0.5), point(0, 0), point(1, 0), point(1, 0.5)]])
+  expect flatten().map_polygon_within(road, Window(point(1, 0), point(2, 1))) == :hidden
+}
+
+test "within a window, a segment is cut at either end, and keeps its direction" {
+  (behind, near, sky) = (point(0, -12), point(0, 2), point(0, 9))
+  view = Window(point(0, 0), point(1, 3))
+  expect flatten().map_segment_within(Segment { from: road[0], to: near }, view)
+    == Segment { from: point(0, 0), to: point(0.5, 1) }
+  expect flatten().map_segment_within(Segment { from: near, to: sky }, view)
+    == Segment { from: point(0.5, 1), to: point(0.5, 3) }
+  expect flatten().map_segment_within(Segment { from: sky, to: behind }, view)
+    == Segment { from: point(0.5, 3), to: point(0.5, 0) }
+  expect flatten().map_segment_within(Segment { from: road[0], to: point(0, 4) }, view)
+    == Segment { from: point(0, 0), to: point(0, 3) }
+  expect flatten().map_segment_within(Segment { from: point(0, 4), to: sky }, view) is none
+}
+
 // How many times an outline goes around a point, with one direction counting as negative.
 fn winding(polygon: [Point], at: Point) -> Int {
   var total = 0
@@ -98,6 +119,8 @@ test "any outline, even one that crosses itself, covers what it did" (seed: u32)
     :trimmed(pieces) => expect_same_cover(map, polygon, pieces, edit rng)
     :hidden => expect_same_cover(map, polygon, [], edit rng)
   }
+
+  expect_same_cover(map, polygon, map.map_polygon_within(polygon, window()).pieces(), edit rng)
 }
 
 // On this grid, many vertices fall exactly on the horizon, on the window's edges or on each other.
@@ -106,4 +129,17 @@ test "outlines on a coarse grid cover what they did" (seed: u32) {
   polygon = [point(F64(rng.below(9)) - 4, 4)]
     + List.filled_by(2 + rng.below(10), _ => point(F64(rng.below(9)) - 4, F64(rng.below(6))))
   expect_same_cover(flatten(), polygon, flatten().map_polygon(polygon, window()).pieces(), edit rng)
+}
+
+test "a trimmed segment has the points whose images are in the window, and no others" (seed: u32) {
+  var rng = random.new(seed)
+  map = Homography.between(random_corners(edit rng), random_corners(edit rng))
+  (from, to) = (random_point(edit rng, 4), random_point(edit rng, 4))
+  part = map.map_segment_within(Segment { from, to }, window())
+  if part is some(ends) { expect window().has(ends.from) and window().has(ends.to) }
+  for _ in 0..40 {
+    image = map.map_point(from.mix(to, rng.float())) else continue
+    expect window().has(image)
+      == (part is some(ends) and (image - ends.from).dot(image - ends.to) < 0)
+  }
 }
