@@ -1,5 +1,4 @@
 // Decides whether two sets of four corners can be matched, and names the corners at fault if not.
-import arrays
 import big
 import ./exact { Vector, turn }
 import ./shapes { Point }
@@ -87,8 +86,10 @@ fn is_in_line(a: Vector, b: Vector, c: Vector) -> Bool {
 
 fn left_turns(corners: [Vector; 4]) -> [Bool; 4] {
   [a, b, c, d] = corners
-  arrays.map([turn(d, a, b), turn(a, b, c), turn(b, c, d), turn(c, d, a)], t => t.sign() > 0)
+  [turns_left(d, a, b), turns_left(a, b, c), turns_left(b, c, d), turns_left(c, d, a)]
 }
+
+fn turns_left(a: Vector, b: Vector, c: Vector) -> Bool { turn(a, b, c).sign() > 0 }
 
 // A map keeps the direction of every turn on one side of its horizon, or as a mirror reverses every
 // one. So if only some are reversed, the horizon runs between the corners. This returns the odd one

@@ -1,5 +1,4 @@
-import arrays
-import ./helpers { dart, reordered, square }
+import ./helpers { moved, dart, reordered, square }
 import ./shapes { point }
 
 test "three corners in a line are named, with their plane" {
@@ -41,8 +40,8 @@ test "decimals that were in a line before they were rounded are refused" {
 
 test "a thin, tiny, huge or distant rectangle is accepted" {
   (width, height) = each((1.0, 1e-30), (1e-300, 1e-300), (1e300, 1e300))
-  _ = check(arrays.map(square, p => point(p.x * width, p.y * height)), square)
-  _ = check(arrays.map(square, p => p * 0.001 + 5e6), square)
+  _ = check(moved(square, p => point(p.x * width, p.y * height)), square)
+  _ = check(moved(square, p => p * 0.001 + 5e6), square)
 }
 
 test "a corner that isn't finite is named" {

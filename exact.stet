@@ -58,6 +58,10 @@ pub fn Vector.line_direction(self) -> Point fails NumberError {
   direction / direction.length()
 }
 
+pub fn Vector.divided(self, divisor: Integer) -> [F64; 3] fails NumberError {
+  [quotient(@x, divisor), quotient(@y, divisor), quotient(@w, divisor)]
+}
+
 // Returns the float that's nearest to a fraction.
 pub fn quotient(numerator: Integer, denominator: Integer) -> F64 fails NumberError {
   require not denominator.is_zero()

@@ -1,5 +1,4 @@
 // Shapes that the tests share.
-import arrays
 import random
 import ./shapes { Point, point }
 
@@ -9,8 +8,14 @@ pub const square = [point(0, 0), point(1, 0), point(1, 1), point(0, 1)]
 pub const dart = [point(0, 0), point(4, 0), point(1, 1), point(0, 4)]
 
 pub fn reordered(corners: [Point; 4], order: [Int; 4]) -> [Point; 4] {
-  arrays.map(order, index => corners[index])
+  four(index => corners[order[index]])
 }
+
+pub fn moved(corners: [Point; 4], move: fn(Point) -> Point) -> [Point; 4] {
+  four(index => move(corners[index]))
+}
+
+pub fn four<T: Plain>(make: fn(Int) -> T) -> [T; 4] { [make(0), make(1), make(2), make(3)] }
 
 // A road that narrows into the distance. Flattening it to `square` divides by 1 - y / 4, so that
 // map's horizon is y = 4, and it takes (x, y) to ((x + 4 - y) / (8 - 2y), y / (4 - y)).
@@ -20,8 +25,8 @@ pub const road = [point(-4, 0), point(4, 0), point(2, 2), point(-2, 2)]
 pub fn random_corners(edit rng: random.Rng) -> [Point; 4] {
   center = random_point(edit rng, 2)
   (start, spin) = (rng.float() * 6, if rng.chance(0.5) { 1.5 } else { -1.5 })
-  arrays.map([0.0, 1.0, 2.0, 3.0], step => {
-    angle = start + spin * (step + 0.8 * rng.float())
+  four(step => {
+    angle = start + spin * (F64(step) + 0.8 * rng.float())
     center + point(angle.cos(), angle.sin())
   })
 }

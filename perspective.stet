@@ -10,7 +10,6 @@ pub module
 
 part lines, magnification, polygons
 
-import arrays
 import ./corners
 import ./exact { Vector, quotient }
 import ./matrix { Matrix }
@@ -73,7 +72,5 @@ pub fn Homography.map_point(self, at: Point) -> Point? fails NumberError {
 pub fn Homography.matrix(self) -> [[F64; 3]; 3] fails NumberError {
   horizon = @exact.w
   unit = if horizon.w.is_zero() { horizon.largest_of_x_and_y() } else { horizon.w.abs() }
-  arrays.map([@exact.x, @exact.y, horizon], row => {
-    [quotient(row.x, unit), quotient(row.y, unit), quotient(row.w, unit)]
-  })
+  [@exact.x.divided(unit), @exact.y.divided(unit), horizon.divided(unit)]
 }

@@ -1,6 +1,5 @@
-import arrays
 import random
-import ./helpers { random_corners, random_point, road, square }
+import ./helpers { moved, random_corners, random_point, road, square }
 
 test "the middle of a page is where its diagonals cross" {
   expect Homography.between(square, road).map_point(point(0.5, 0.5)) == point(0, 4.0 / 3.0)
@@ -9,8 +8,8 @@ test "the middle of a page is where its diagonals cross" {
 test "each corner lands exactly on its match, at any scale" (seed: u32) {
   var rng = random.new(seed)
   for (from_scale, to_scale) in [(1.0, 1.0), (1e-300, 1e300), (1e300, 1e-300), (1e-310, 7.0)] {
-    source = arrays.map(random_corners(edit rng), p => p * from_scale)
-    target = arrays.map(random_corners(edit rng), p => p * to_scale)
+    source = moved(random_corners(edit rng), p => p * from_scale)
+    target = moved(random_corners(edit rng), p => p * to_scale)
     map = Homography.between(source, target)
     for index in 0..4 { expect map.map_point(source[index]) == target[index] }
   }
@@ -18,7 +17,7 @@ test "each corner lands exactly on its match, at any scale" (seed: u32) {
 
 test "a small shape far from the origin loses nothing" {
   offset = point(500_000, 6_000_000)
-  map = Homography.between(arrays.map(road, p => p / 1024 + offset), square)
+  map = Homography.between(moved(road, p => p / 1024 + offset), square)
   expect map.map_point(point(1, 3) / 1024 + offset) == point(1, 3)
 }
 
@@ -30,7 +29,7 @@ test "the last float before the horizon has a position, and none after it does" 
 
 test "the corners are in front even if the origin isn't" {
   shift = point(0, each(4, 10))
-  flatten = Homography.between(arrays.map(road, p => p - shift), square)
+  flatten = Homography.between(moved(road, p => p - shift), square)
   expect flatten.map_point(point(0, 0)) is none
 }
 
@@ -55,8 +54,8 @@ test "A to B and then B to C is A to C" (seed: u32) {
 }
 
 test "a composed map applies its own step first" {
-  shift = Homography.between(square, arrays.map(square, p => p + point(1, 0)))
-  double = Homography.between(square, arrays.map(square, p => p * 2))
+  shift = Homography.between(square, moved(square, p => p + point(1, 0)))
+  double = Homography.between(square, moved(square, p => p * 2))
   expect shift.then(double).map_point(point(3, 5)) == point(8, 10)
   expect double.then(shift).map_point(point(3, 5)) == point(7, 10)
 }
@@ -71,7 +70,7 @@ test "a composed map has its own horizon" {
 test "a long chain stays short, and gives the exact chain's answers" {
   var rng = random.new(1), chain = Homography.identity(), unrounded = Matrix.identity()
   for _ in 0..60 {
-    step = Homography.between(square, arrays.map(square, p => p + random_point(edit rng, 0.01)))
+    step = Homography.between(square, moved(square, p => p + random_point(edit rng, 0.01)))
     chain = chain.then(step)
     unrounded = unrounded.then(step.exact)
   }
@@ -84,7 +83,7 @@ test "a long chain stays short, and gives the exact chain's answers" {
 }
 
 test "a chain that squeezes the plane far past any float can still be undone" {
-  squeeze = Homography.between(square, arrays.map(square, p => point(p.x, p.y * 1e-300)))
+  squeeze = Homography.between(square, moved(square, p => point(p.x, p.y * 1e-300)))
   var chain = Homography.between(road, square)
   for _ in 0..8 { chain = chain.then(squeeze) }
   for _ in 0..8 { chain = chain.then(squeeze.inverse()) }
@@ -95,8 +94,6 @@ test "the matrix is scaled by its last entry, and keeps its sign" {
   expect Homography.identity().matrix() == [[1, 0, 0], [0, 1, 0], [0, 0, 1]]
   expect Homography.between(road, square).matrix()
     == [[0.125, -0.125, 0.5], [0, 0.25, 0], [0, -0.25, 1]]
-  expect Homography.between(arrays.map(road, p => p - point(0, 4)), square).matrix()[2]
-    == [0, -1, 0]
-  expect Homography.between(arrays.map(road, p => p - point(0, 6)), square).matrix()[2]
-    == [0, -0.5, -1]
+  expect Homography.between(moved(road, p => p - point(0, 4)), square).matrix()[2] == [0, -1, 0]
+  expect Homography.between(moved(road, p => p - point(0, 6)), square).matrix()[2] == [0, -0.5, -1]
 }

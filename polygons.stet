@@ -97,10 +97,10 @@ fn Homography.trim_polygon(self, polygon: [Point], window: Window) -> PolygonIma
 
 // Returns the window's edges as lines in the source. Whatever is inside all four is in front of the
 // horizon, since beyond it the left edge's inside and the right edge's don't overlap.
-fn Homography.source_edges(self, window: Window) -> [Vector; 4] fails NumberError {
+fn Homography.source_edges(self, window: Window) -> List<Vector> fails NumberError {
   (low, high) = (window.low, window.high)
   [a, b, c, d] = [low, point(high.x, low.y), high, point(low.x, high.y)]
-  arrays.map([(a, b), (b, c), (c, d), (d, a)], ((from, to)) => {
+  [(a, b), (b, c), (c, d), (d, a)].map(((from, to)) => {
     @exact.pull_back(Vector.of_point(from).cross(Vector.of_point(to)))
   })
 }

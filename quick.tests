@@ -1,7 +1,6 @@
-import arrays
 import random
 import ./corners
-import ./helpers { random_corners, random_point }
+import ./helpers { moved, random_corners, random_point }
 
 fn matrix_between(source: [Point; 4], target: [Point; 4]) -> Matrix {
   (from, to) = corners.check(source, target)
@@ -55,8 +54,8 @@ test "answers stay right at every scale" (seed: u32) {
   var rng = random.new(seed)
   (from, to) = (F64.ldexp(1, rng.between(-400, 400)), F64.ldexp(1, rng.between(-400, 400)))
   matrix = matrix_between(
-    arrays.map(random_corners(edit rng), p => p * from),
-    arrays.map(random_corners(edit rng), p => p * to),
+    moved(random_corners(edit rng), p => p * from),
+    moved(random_corners(edit rng), p => p * to),
   )
 
   quick = QuickMatrix.of(matrix)

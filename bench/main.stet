@@ -1,5 +1,4 @@
 // Times the package on a photo's worth of points, a large polygon and a long chain of maps.
-import arrays
 import math
 import perspective { Homography, Window, point }
 
@@ -38,7 +37,11 @@ fn main() {
   time("10,000 maps, built and chained", () => {
     var chain = Homography.identity()
     for frame in 0..10_000 {
-      shaken = arrays.map(photo, p => p + point((p.x * F64(frame)).sin(), (p.y * F64(frame)).sin()))
+      var shaken = photo
+      for edit p in shaken {
+        p += point((p.x * F64(frame)).sin(), (p.y * F64(frame)).sin())
+      }
+
       chain = chain.then(Homography.between(photo, shaken))
     }
 

@@ -1,7 +1,6 @@
-import arrays
 import perspective { Homography, Line, Point, Ray, Segment, ZeroDirection, point }
 import random
-import ../helpers { random_corners, random_point, road, square }
+import ../helpers { moved, random_corners, random_point, road, square }
 
 fn flatten() -> Homography { Homography.between(road, square) }
 
@@ -80,7 +79,7 @@ test "the horizon has the front on its left, and the inverse's has the vanishing
 
 test "only a map with perspective has a horizon" {
   expect flatten().horizon() == Line { through: point(0, 4), direction: point(-1, 0) }
-  shear = Homography.between(square, arrays.map(square, p => point(p.x + p.y, p.y * 3)))
+  shear = Homography.between(square, moved(square, p => point(p.x + p.y, p.y * 3)))
   expect shear.horizon() is none and shear.vanishing_point(point(1, 2)) is none
 }
 

@@ -1,11 +1,10 @@
-import arrays
 import math
 import perspective { Homography, Magnification, point }
 import random
-import ../helpers { random_corners, road, square }
+import ../helpers { moved, random_corners, road, square }
 
 fn stretch(x: F64, y: F64) -> Homography {
-  Homography.between(square, arrays.map(square, p => point(p.x * x, p.y * y)))
+  Homography.between(square, moved(square, p => point(p.x * x, p.y * y)))
 }
 
 test "a stretch magnifies the same everywhere" {

@@ -1,9 +1,9 @@
 // Compares the package with a model that shares none of its code or its method. The model goes by
 // way of the unit square, with Heckbert's formulas, on whole numbers that are small enough for
 // Ints.
-import arrays
 import perspective { Homography, Point, point }
 import random
+import ../helpers { four }
 
 data Cell { x: Int, y: Int }
 type Rows = [[Int; 3]; 3]
@@ -24,18 +24,18 @@ fn from_unit_square(corners: [Cell; 4]) -> Rows {
 }
 
 // Returns x, y and the divisor, whose sign tells the horizon's two sides apart.
-fn model_image(source: [Cell; 4], target: [Cell; 4], at: Cell) -> [Int; 3] {
+fn model_image(source: [Cell; 4], target: [Cell; 4], at: Cell) -> List<Int> {
   rows = from_unit_square(source)
 
   // This is Cramer's rule, less the common divisor.
-  in_square = arrays.map([0, 1, 2], column => {
+  in_square = [0, 1, 2].map(column => {
     var replaced = copy rows
     for index, value in [at.x, at.y, 1] { replaced[index][column] = value }
     [[a, b, c], [d, e, f], [g, h, i]] = replaced
     a * (e * i - f * h) - b * (d * i - f * g) + c * (d * h - e * g)
   })
 
-  arrays.map(from_unit_square(target), row => {
+  from_unit_square(target).map(row => {
     row[0] * in_square[0] + row[1] * in_square[1] + row[2] * in_square[2]
   })
 }
@@ -49,7 +49,7 @@ fn has_three_in_line(corners: [Cell; 4]) -> Bool {
 }
 
 fn random_cells(edit rng: random.Rng) -> [Cell; 4] {
-  arrays.map([0; 4], _ => Cell { x: rng.below(9) - 4, y: rng.below(9) - 4 })
+  four(_ => Cell { x: rng.below(9) - 4, y: rng.below(9) - 4 })
 }
 
 test "corners are refused, and points are mapped, just as the model says" {
@@ -59,7 +59,7 @@ test "corners are refused, and points are mapped, just as the model says" {
     is_in_line = has_three_in_line(source) or has_three_in_line(target)
     sides = source.map(corner => model_image(source, target, corner)[2].sign())
     is_folded = sides.any(side => side != sides[0])
-    (from, to) = (arrays.map(source, c => c.point()), arrays.map(target, c => c.point()))
+    (from, to) = (four(i => source[i].point()), four(i => target[i].point()))
     map = Homography.between(from, to) catch error {
       match error {
         :in_line(plane, [a, b, c]) => {
@@ -90,7 +90,7 @@ test "corners are refused, and points are mapped, just as the model says" {
 }
 
 fn expect_same_image(map: Homography, source: [Cell; 4], target: [Cell; 4], at: Cell, front: Int) {
-  [x, y, divisor] = model_image(source, target, at)
+  [x, y, divisor] = model_image(source, target, at) else panic("there are three rows")
   if divisor.sign() == front {
     expect map.map_point(at.point()) == point(F64(x), F64(y)) / F64(divisor)
   } else {

@@ -1,7 +1,6 @@
-import arrays
 import perspective { EmptyWindow, Homography, NumberError, Point, Segment, Window, point }
 import random
-import ../helpers { random_corners, random_point, road, square }
+import ../helpers { moved, random_corners, random_point, road, square }
 
 fn flatten() -> Homography { Homography.between(road, square) }
 
@@ -22,7 +21,7 @@ test "a road that reaches the horizon is trimmed to the window" {
 
 test "a polygon that covers everything becomes the window" {
   size = each(1e4, 1e308)
-  everything = arrays.map(square, p => (p - 0.5) * size)
+  everything = moved(square, p => (p - 0.5) * size)
   view = Window(point(-1, 0), point(2, 3))
   expect flatten().map_polygon(everything, view) is :trimmed([corners])
     and corners.size == 4
