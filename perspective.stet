@@ -58,7 +58,7 @@ fn Homography.of(matrix: Matrix) -> Homography {
 }
 
 // Returns where a point lands, or none if it's on or beyond the horizon.
-pub fn Homography.map_point(self, at: Point) -> Point? fails NumberError {
+pub inline fn Homography.map_point(self, at: Point) -> Point? fails NumberError {
   match @quick.map_point(at) {
     :position(position) => position
     :beyond_horizon => none
