@@ -40,6 +40,9 @@ pub fn PolygonImage.pieces(take self) -> List<List<Point>> {
 // the horizon, or goes further than a float can, it's trimmed to the window.
 pub fn Homography.map_polygon(self, polygon: [Point], window: Window) -> PolygonImage
     fails NumberError {
+  claim if succeeds and result is :whole(images) { @takes(polygon, images) }
+  claim if polygon.all(vertex => @position(vertex) is not none) { succeeds and result is :whole(_) }
+
   if @map_vertices(polygon) is some(vertices) { return :whole(vertices) }
   @trim_polygon(polygon, window)
 }
@@ -48,6 +51,14 @@ pub fn Homography.map_polygon(self, polygon: [Point], window: Window) -> Polygon
 // since a vertex just short of the horizon has a position that's too large for most renderers.
 pub fn Homography.map_polygon_within(self, polygon: [Point], window: Window) -> PolygonImage
     fails NumberError {
+  claim if succeeds and result is :whole(images) {
+    @takes(polygon, images) and images.all(image => window.has(image))
+  }
+
+  claim if polygon.all(vertex => @position(vertex) is some(image) and window.has(image)) {
+    succeeds and result is :whole(_)
+  }
+
   if @map_vertices(polygon) is some(vertices) and vertices.all(vertex => window.has(vertex)) {
     return :whole(vertices)
   }
@@ -71,17 +82,35 @@ pub fn Homography.map_segment_within(self, segment: Segment, window: Window) -> 
 }
 
 // Returns none unless every vertex has a position.
-fn Homography.map_vertices(self, polygon: [Point]) -> List<Point>? fails NumberError {
-  var vertices = List<Point>()
-  for vertex in polygon {
-    vertices.push(try (@map_point(vertex) catch :too_large { none }))
+fn Homography.map_vertices(self, polygon: [Point]) -> List<Point>? {
+  claim if result is some(images) { @takes(polygon, images) }
+  claim if result is none { polygon.any(vertex => @position(vertex) is none) }
+
+  var images = List<Point>()
+  for index, vertex in polygon {
+    invariant @takes(polygon[..index], images)
+
+    images.push(try @position(vertex))
   }
 
-  vertices
+  images
+}
+
+// A vertex without a position sends its shape to be trimmed, which refuses one that isn't finite.
+fn Homography.position(self, at: Point) -> Point? {
+  @map_point(at) catch _ { none }
+}
+
+// Whether there's one image for each vertex, in the same order.
+spec fn Homography.takes(self, polygon: [Point], images: [Point]) -> Bool {
+  images.size == polygon.size
+    and every index in 0..polygon.size { identical(@position(polygon[index]), some(images[index])) }
 }
 
 fn Homography.trim_polygon(self, polygon: [Point], window: Window) -> PolygonImage
     fails NumberError {
+  claim if succeeds { result is not :whole(_) }
+
   cut = trim.polygon(polygon.map(vertex => Vector.of_point(vertex)), @source_edges(window))
   var pieces = List<List<Point>>()
   for piece in cut {
