@@ -1,6 +1,7 @@
 // Projective geometry on integers of any size, so that nothing is rounded until an answer leaves.
 // Every finite float is a fraction, and a Vector holds two of them over one denominator.
 import big { Integer }
+import ./algebra { Triple }
 import ./shapes { Line, NumberError, Point, ZeroDirection }
 
 // A Vector stands for one of three things, and multiplying it by a positive number changes none:
@@ -8,6 +9,8 @@ import ./shapes { Line, NumberError, Point, ZeroDirection }
 // - the direction (x, y), if w is 0
 // - the line on which `dot` with a point is 0, whose positive side is its inside
 pub data Vector { x: Integer, y: Integer, w: Integer }
+
+pub spec fn Vector.value(self) -> Triple { Triple { x: @x.value(), y: @y.value(), w: @w.value() } }
 
 pub fn Vector.of_point(point: Point) -> Vector fails NumberError {
   claim fails == not point.is_finite()
@@ -75,21 +78,33 @@ pub fn Vector.largest_of_x_and_y(self) -> Integer {
 }
 
 pub fn Vector.scale(self, factor: Integer) -> Vector {
+  claim result.value() == algebra.scale(@value(), factor.value())
+
   Vector { x: @x.mul(factor), y: @y.mul(factor), w: @w.mul(factor) }
 }
 
-pub fn Vector.negated(self) -> Vector { Vector { x: @x.neg(), y: @y.neg(), w: @w.neg() } }
+pub fn Vector.negated(self) -> Vector {
+  claim result.value() == algebra.scale(@value(), -1)
+
+  Vector { x: @x.neg(), y: @y.neg(), w: @w.neg() }
+}
 
 pub fn Vector.add(self, other: Vector) -> Vector {
+  claim result.value() == algebra.add(@value(), other.value())
+
   Vector { x: @x.add(other.x), y: @y.add(other.y), w: @w.add(other.w) }
 }
 
 pub fn Vector.dot(self, other: Vector) -> Integer {
+  claim result.value() == algebra.dot(@value(), other.value())
+
   @x.mul(other.x).add(@y.mul(other.y)).add(@w.mul(other.w))
 }
 
 // For two points, this is the line through them, with its inside on the left if y points up.
 pub fn Vector.cross(self, other: Vector) -> Vector {
+  claim result.value() == algebra.cross(@value(), other.value())
+
   Vector {
     x: @y.mul(other.w).sub(@w.mul(other.y)),
     y: @w.mul(other.x).sub(@x.mul(other.w)),
@@ -98,4 +113,8 @@ pub fn Vector.cross(self, other: Vector) -> Vector {
 }
 
 // Positive if a path through three points turns left, negative if it turns right, and else 0.
-pub fn turn(a: Vector, b: Vector, c: Vector) -> Integer { a.cross(b).dot(c) }
+pub fn turn(a: Vector, b: Vector, c: Vector) -> Integer {
+  claim result.value() == algebra.determinant(a.value(), b.value(), c.value())
+
+  a.cross(b).dot(c)
+}

@@ -1,6 +1,7 @@
 // Exact 3 by 3 matrices. Multiplying one by a positive number leaves its map as it was, but its
 // sign matters, since that says which side of the horizon is in front.
 import big { Integer }
+import ./algebra { Rows }
 import ./exact { Vector, turn }
 
 // How many bits of precision a long chain of composed maps keeps. Floats run from 2^-1074 to
@@ -9,6 +10,8 @@ const kept_bits = 4096
 
 // Each row gives one part of the output, so `w` is also the horizon, as a line.
 pub data Matrix { x: Vector, y: Vector, w: Vector }
+
+pub spec fn Matrix.value(self) -> Rows { Rows { x: @x.value(), y: @y.value(), w: @w.value() } }
 
 pub fn Matrix.identity() -> Matrix {
   (zero, one) = (Integer.from_int(0), Integer.from_int(1))
@@ -20,6 +23,8 @@ pub fn Matrix.identity() -> Matrix {
 }
 
 pub fn Matrix.apply(self, vector: Vector) -> Vector {
+  claim result.value() == algebra.apply(@value(), vector.value())
+
   Vector { x: @x.dot(vector), y: @y.dot(vector), w: @w.dot(vector) }
 }
 
@@ -28,38 +33,53 @@ pub fn Matrix.matching(source: [Vector; 4], target: [Vector; 4]) -> Matrix {
   [a, b, c, d] = source
   [p, q, r, s] = target
 
-  // The line through two of a, b and c is 0 at those two, so it picks out the third and sends it
-  // to its match. The factors leave that so, and make the three add up to s at d.
+  // The cofactors pick out one of a, b and c each, which is then sent to its match. The factors
+  // leave that so, and make the three add up to s at d.
   (at_a, at_b, at_c) = (turn(b, c, d), turn(c, a, d), turn(a, b, d))
-  to_p = p.scale(turn(q, r, s).mul(at_b).mul(at_c))
-  to_q = q.scale(turn(r, p, s).mul(at_c).mul(at_a))
-  to_r = r.scale(turn(p, q, s).mul(at_a).mul(at_b))
-  matrix = Matrix { x: b.cross(c), y: c.cross(a), w: a.cross(b) }.then(
-    Matrix { x: to_p, y: to_q, w: to_r }.transposed()
-  )
+  images = Matrix {
+    x: p.scale(turn(q, r, s).mul(at_b).mul(at_c)),
+    y: q.scale(turn(r, p, s).mul(at_c).mul(at_a)),
+    w: r.scale(turn(p, q, s).mul(at_a).mul(at_b)),
+  }
 
-  if matrix.w.dot(d).negative { matrix.negated() } else { matrix }
+  matrix = Matrix.cofactors(a, b, c).then(images.transposed())
+  matrix.times_sign(matrix.w.dot(d))
 }
 
 // Returns the matrix that applies this one and then `next`.
 pub fn Matrix.then(self, next: Matrix) -> Matrix {
+  claim result.value() == algebra.product(@value(), next.value())
+
   Matrix { x: @pull_back(next.x), y: @pull_back(next.y), w: @pull_back(next.w) }
 }
 
 // Returns the line in the source that's mapped to a line in the target.
 pub fn Matrix.pull_back(self, line: Vector) -> Vector {
+  claim result.value() == algebra.mix(@value(), line.value())
+
   @x.scale(line.x).add(@y.scale(line.y)).add(@w.scale(line.w))
 }
 
 // Returns a positive multiple of the inverse, so that what was in front is still in front.
 pub fn Matrix.inverse(self) -> Matrix {
-  adjugate = Matrix { x: @y.cross(@w), y: @w.cross(@x), w: @x.cross(@y) }.transposed()
-  if @determinant().negative { adjugate.negated() } else { adjugate }
+  claim result.value()
+    == algebra.scale_rows(algebra.adjugate(@value()), algebra.sign(@determinant().value()))
+
+  Matrix.cofactors(@x, @y, @w).transposed().times_sign(@determinant())
 }
 
 pub fn Matrix.determinant(self) -> Integer { turn(@x, @y, @w) }
 
+// Each row is the line through two of the three points, and so is 0 at those two.
+fn Matrix.cofactors(a: Vector, b: Vector, c: Vector) -> Matrix {
+  claim result.value() == algebra.cofactors(a.value(), b.value(), c.value())
+
+  Matrix { x: b.cross(c), y: c.cross(a), w: a.cross(b) }
+}
+
 fn Matrix.transposed(self) -> Matrix {
+  claim result.value() == algebra.transposed(@value())
+
   Matrix {
     x: Vector { x: @x.x, y: @y.x, w: @w.x },
     y: Vector { x: @x.y, y: @y.y, w: @w.y },
@@ -67,7 +87,15 @@ fn Matrix.transposed(self) -> Matrix {
   }
 }
 
-fn Matrix.negated(self) -> Matrix { Matrix { x: @x.negated(), y: @y.negated(), w: @w.negated() } }
+fn Matrix.times_sign(self, number: Integer) -> Matrix {
+  claim result.value() == algebra.scale_rows(@value(), algebra.sign(number.value()))
+
+  if number.sign() < 0 {
+    Matrix { x: @x.negated(), y: @y.negated(), w: @w.negated() }
+  } else {
+    self
+  }
+}
 
 // Divides out the entries' common factor, so that equal maps have equal matrices.
 pub fn Matrix.reduced(self) -> Matrix {

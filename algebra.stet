@@ -1,0 +1,72 @@
+// Vectors and matrices of unbounded numbers, in which the exact code's claims are written. None of
+// this is compiled.
+
+pub spec data Triple { x: Int, y: Int, w: Int }
+pub spec data Rows { x: Triple, y: Triple, w: Triple }
+
+pub spec fn scale(a: Triple, factor: Int) -> Triple {
+  Triple { x: a.x * factor, y: a.y * factor, w: a.w * factor }
+}
+
+pub spec fn add(a: Triple, b: Triple) -> Triple {
+  Triple { x: a.x + b.x, y: a.y + b.y, w: a.w + b.w }
+}
+
+pub spec fn dot(a: Triple, b: Triple) -> Int { a.x * b.x + a.y * b.y + a.w * b.w }
+
+pub spec fn cross(a: Triple, b: Triple) -> Triple {
+  Triple { x: a.y * b.w - a.w * b.y, y: a.w * b.x - a.x * b.w, w: a.x * b.y - a.y * b.x }
+}
+
+pub spec fn determinant(a: Triple, b: Triple, c: Triple) -> Int { dot(cross(a, b), c) }
+
+pub spec fn apply(m: Rows, a: Triple) -> Triple {
+  Triple { x: dot(m.x, a), y: dot(m.y, a), w: dot(m.w, a) }
+}
+
+pub spec fn mix(m: Rows, a: Triple) -> Triple {
+  add(add(scale(m.x, a.x), scale(m.y, a.y)), scale(m.w, a.w))
+}
+
+pub spec fn product(first: Rows, second: Rows) -> Rows {
+  Rows { x: mix(first, second.x), y: mix(first, second.y), w: mix(first, second.w) }
+}
+
+pub spec fn transposed(m: Rows) -> Rows {
+  Rows {
+    x: Triple { x: m.x.x, y: m.y.x, w: m.w.x },
+    y: Triple { x: m.x.y, y: m.y.y, w: m.w.y },
+    w: Triple { x: m.x.w, y: m.y.w, w: m.w.w },
+  }
+}
+
+pub spec fn scale_rows(m: Rows, factor: Int) -> Rows {
+  Rows { x: scale(m.x, factor), y: scale(m.y, factor), w: scale(m.w, factor) }
+}
+
+pub spec fn cofactors(a: Triple, b: Triple, c: Triple) -> Rows {
+  Rows { x: cross(b, c), y: cross(c, a), w: cross(a, b) }
+}
+
+pub spec fn adjugate(m: Rows) -> Rows { transposed(cofactors(m.x, m.y, m.w)) }
+
+pub spec fn sign(n: Int) -> Int {
+  if n < 0 { -1 } else { 1 }
+}
+
+pub proof fn product_applies_both(first: Rows, second: Rows, a: Triple) {
+  claim apply(product(first, second), a) == apply(second, apply(first, a))
+}
+
+pub proof fn adjugate_undoes(m: Rows, a: Triple) {
+  claim apply(adjugate(m), apply(m, a)) == scale(a, determinant(m.x, m.y, m.w))
+}
+
+pub proof fn determinants_multiply(m: Rows, a: Triple, b: Triple, c: Triple) {
+  claim determinant(apply(m, a), apply(m, b), apply(m, c))
+    == determinant(m.x, m.y, m.w) * determinant(a, b, c)
+}
+
+pub proof fn scaling_commutes(m: Rows, factor: Int, a: Triple) {
+  claim apply(scale_rows(m, factor), a) == scale(apply(m, a), factor)
+}
