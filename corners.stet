@@ -1,6 +1,8 @@
 // Decides whether two sets of four corners can be matched, and names the corners at fault if not.
 import big
+import ./algebra
 import ./exact { Vector, turn }
+import ./quads
 import ./shapes { Point }
 
 // Three corners count as in a line if changing their coordinates by about 2^-50 of their size would
@@ -37,6 +39,8 @@ pub CornerError is Shown {
 // Returns the source's and the target's corners as Vectors, if a map can match them without a fold.
 pub fn check(source: [Point; 4], target: [Point; 4]) -> ([Vector; 4], [Vector; 4])
     fails CornerError {
+  claim if succeeds { quads.can_match(quads.of(result.0), quads.of(result.1)) }
+
   from = check_quadrilateral(:source, source)
   to = check_quadrilateral(:target, target)
   folds = folded_corners(left_turns(from), left_turns(to))
@@ -45,6 +49,10 @@ pub fn check(source: [Point; 4], target: [Point; 4]) -> ([Vector; 4], [Vector; 4
 }
 
 fn check_quadrilateral(plane: Plane, points: [Point; 4]) -> [Vector; 4] fails CornerError {
+  claim if succeeds {
+    quads.are_points(quads.of(result)) and quads.all_turn(quads.turns(quads.of(result)))
+  }
+
   corners = [
     exact_corner(plane, :first, points),
     exact_corner(plane, :second, points),
@@ -52,28 +60,20 @@ fn check_quadrilateral(plane: Plane, points: [Point; 4]) -> [Vector; 4] fails Co
     exact_corner(plane, :fourth, points),
   ]
 
-  for [a, b, c] in triples {
-    if is_in_line(corners[Int(a)], corners[Int(b)], corners[Int(c)]) {
-      fail :in_line(plane, [a, b, c])
-    }
-  }
-
+  [a, b, c, d] = corners
+  if is_in_line(a, b, c) { fail :in_line(plane, [:first, :second, :third]) }
+  if is_in_line(a, b, d) { fail :in_line(plane, [:first, :second, :fourth]) }
+  if is_in_line(c, a, d) { fail :in_line(plane, [:first, :third, :fourth]) }
+  if is_in_line(b, c, d) { fail :in_line(plane, [:second, :third, :fourth]) }
   corners
 }
-
-const triples: [[Corner; 3]; 4] = [
-  [:first, :second, :third],
-  [:first, :second, :fourth],
-  [:first, :third, :fourth],
-  [:second, :third, :fourth],
-]
 
 fn exact_corner(plane: Plane, corner: Corner, points: [Point; 4]) -> Vector fails CornerError {
   Vector.of_point(points[Int(corner)]) catch _ { fail :not_finite(plane, corner) }
 }
 
 fn is_in_line(a: Vector, b: Vector, c: Vector) -> Bool {
-  claim if turn(a, b, c).is_zero() { result }
+  claim if algebra.determinant(a.value(), b.value(), c.value()) == 0 { result }
 
   // Each coordinate's size, times how fast the turn changes with that coordinate.
   var leeway = big.Nat.zero()
@@ -85,6 +85,14 @@ fn is_in_line(a: Vector, b: Vector, c: Vector) -> Bool {
 }
 
 fn left_turns(corners: [Vector; 4]) -> [Bool; 4] {
+  spec turns = quads.turns(quads.of(corners))
+
+  claim result[0] == (turns.c > 0)
+    and result[1] == (turns.d > 0)
+    and result[2] == (turns.a > 0)
+    and result[3] == (turns.b < 0)
+
+  proof quads.outline_turns(quads.of(corners))
   [a, b, c, d] = corners
   [turns_left(d, a, b), turns_left(a, b, c), turns_left(b, c, d), turns_left(c, d, a)]
 }
@@ -95,6 +103,10 @@ fn turns_left(a: Vector, b: Vector, c: Vector) -> Bool { turn(a, b, c).sign() > 
 // one. So if only some are reversed, the horizon runs between the corners. This returns the odd one
 // out, or if it's two against two, the pair whose turns are reversed.
 fn folded_corners(source_turns: [Bool; 4], target_turns: [Bool; 4]) -> List<Corner> {
+  claim result.is_empty() == every index in 1..4 {
+    (source_turns[index] == target_turns[index]) == (source_turns[0] == target_turns[0])
+  }
+
   reversed = Corner.all.filter(corner => source_turns[Int(corner)] != target_turns[Int(corner)])
   if reversed.size <= 2 { reversed } else { Corner.all.filter(corner => not reversed.has(corner)) }
 }

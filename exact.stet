@@ -14,6 +14,7 @@ pub spec fn Vector.value(self) -> Triple { Triple { x: @x.value(), y: @y.value()
 
 pub fn Vector.of_point(point: Point) -> Vector fails NumberError {
   claim fails == not point.is_finite()
+  claim if succeeds { result.w.value() > 0 }
 
   if not point.is_finite() { fail :not_finite }
   (x, x_exponent) = split_float(point.x)

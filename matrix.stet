@@ -3,6 +3,7 @@
 import big { Integer }
 import ./algebra { Rows }
 import ./exact { Vector, turn }
+import ./quads
 
 // How many bits of precision a long chain of composed maps keeps. Floats run from 2^-1074 to
 // 2^1024, so an error this small moves none of them by as much as the smallest.
@@ -28,8 +29,12 @@ pub fn Matrix.apply(self, vector: Vector) -> Vector {
   Vector { x: @x.dot(vector), y: @y.dot(vector), w: @w.dot(vector) }
 }
 
-// Returns the matrix that takes four points to four others, with the last of them in front.
+// Returns the matrix that takes four points to four others, with all four in front.
 pub fn Matrix.matching(source: [Vector; 4], target: [Vector; 4]) -> Matrix {
+  proved require quads.can_match(quads.of(source), quads.of(target))
+
+  claim quads.takes(result.value(), quads.of(source), quads.of(target))
+
   [a, b, c, d] = source
   [p, q, r, s] = target
 
@@ -43,6 +48,10 @@ pub fn Matrix.matching(source: [Vector; 4], target: [Vector; 4]) -> Matrix {
   }
 
   matrix = Matrix.cofactors(a, b, c).then(images.transposed())
+  prove images.value()
+    == quads.images(quads.of(target), quads.turns(quads.of(source)), quads.turns(quads.of(target)))
+  prove matrix.value() == quads.unsigned(quads.of(source), quads.of(target))
+  proof quads.corners_land(quads.of(source), quads.of(target))
   matrix.times_sign(matrix.w.dot(d))
 }
 
