@@ -1,0 +1,56 @@
+// Gives every call numbers from the whole range of floats. A call may find its answer too large,
+// but it mustn't panic, or return a NaN or an infinity.
+import perspective { Homography, Line, NumberError, Point, Segment, Window, point }
+import random
+import ../helpers { four }
+
+const sizes = [0, 5e-324, 1e-300, 1e-100, 1e-9, 0.1, 1, 3, 1e16, 1e100, 1e300, F64.max_value()]
+
+fn extreme_point(edit rng: random.Rng) -> Point {
+  point(extreme_number(edit rng), extreme_number(edit rng))
+}
+
+fn extreme_number(edit rng: random.Rng) -> F64 {
+  sizes[rng.below(sizes.size)] * (if rng.chance(0.5) { 1.0 } else { -1.0 })
+}
+
+fn unless_too_large<E>(check: fn() fails NumberError | E) fails NumberError | E {
+  check() catch NumberError.too_large {}
+}
+
+test "extreme maps give finite answers for extreme shapes" {
+  var rng = random.new(1), accepted = 0
+  while accepted < 60 {
+    (source, target) = (four(_ => extreme_point(edit rng)), four(_ => extreme_point(edit rng)))
+    map = Homography.between(source, target) catch _ { continue }
+    accepted += 1
+    for index in 0..4 { expect map.map_point(source[index]) == target[index] }
+
+    window = Window(point(-2, -1e-200), extreme_point(edit rng))
+    polygon = four(_ => extreme_point(edit rng))
+    expect map.map_polygon(polygon, window).pieces().all(piece => piece.all(at => at.is_finite()))
+    expect map.map_polygon_within(polygon, window)
+      .pieces()
+      .all(piece => piece.all(at => window.has(at)))
+
+    segment = Segment { from: polygon[0], to: polygon[1] }
+    if map.map_segment_within(segment, window) is some(part) {
+      expect window.has(part.from) and window.has(part.to)
+    }
+
+    unless_too_large(() => if map.map_segment(segment) is (:from_start(ray) | :from_end(ray)) {
+      expect ray.from.is_finite() and ray.direction.length().is_near(1, 1e-15)
+    })
+
+    unless_too_large(() => {
+      line = Line { through: polygon[0], direction: point(1, polygon[1].y) }
+      if map.map_line(line) is (:whole(image) | :ends_at(image, _) | :starts_at(image, _)) {
+        expect image.through.is_finite() and image.direction.length().is_near(1, 1e-15)
+      }
+    })
+
+    unless_too_large(() => if map.magnification(source[0]) is some(zoom) {
+      expect zoom.area.is_finite() and zoom.most.is_finite() and 0 <= zoom.least <= zoom.most
+    })
+  }
+}
