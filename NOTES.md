@@ -19,3 +19,18 @@
    steps would.
 5. A polygon that needs no trimming keeps its vertex count and order.
 6. A trimmed polygon stays inside my window, and covers just what can be seen of it there.
+
+## Other rules
+- Three corners also count as in a line if they're within about 2^-50 of their coordinates' size of
+  being so, as (0.1, 0.3), (0.2, 0.6) and (0.3, 0.9) are. A repeated corner counts too.
+- Corners are named first to fourth, by their place in the list. Only one fault is reported: the
+  source's, then the target's, then a fold.
+- A fold names the one corner that bends differently from the other three, or else the two whose
+  turns are reversed.
+- `map_polygon` also trims a polygon whose image is too large for a float.
+- Trimming may start a piece at any vertex, and keeps the outline's direction. It merges repeated
+  neighbors, and drops a piece that's left with fewer than three vertices.
+- A polygon may cross itself. Together, its pieces wind around each spot as often as it did.
+- A window's corners may come in either order. One with no area is refused, and so is a direction of
+  (0, 0).
+- An answer that's too small for a float becomes 0.

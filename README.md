@@ -1,3 +1,84 @@
 # perspective
 
-A Stet package for the perspective mapping between two quadrilaterals.
+A Stet package for the perspective mapping (homography) between two quadrilaterals, such as a page
+and its photo. It builds, inverts and composes maps, and carries points, lines and polygons across.
+
+A map's *horizon* is the line in its source that it sends to infinity. The side with your four
+corners is *in front*. Nothing on the horizon or beyond it is ever given a position.
+
+Add the package with `stet add PATH_TO_THIS_FOLDER local/perspective`, and then:
+
+```stet
+import local/perspective { Homography, Window, point }
+
+fn main() {
+  photo = [point(300, 200), point(500, 200), point(600, 400), point(200, 400)]
+  page = [point(0, 0), point(210, 0), point(210, 297), point(0, 297)]
+  flatten = Homography.between(photo, page)  // This fails, and names the corners, if they're bad.
+
+  if flatten.map_point(point(400, 300)) is some(at) { Console.print("{at.x}, {at.y}") }  // 105, 198
+  if flatten.map_point(point(400, -50)) is none { Console.print("beyond the horizon") }
+
+  // The page's long sides meet at 400, 0 in the photo.
+  if flatten.inverse().vanishing_point(point(0, 1)) is some(at) { Console.print("{at.x}, {at.y}") }
+
+  // This shadow reaches past the horizon, so it's trimmed to the page.
+  shadow = [point(350, 300), point(450, 300), point(400, -50)]
+  for piece in flatten.map_polygon(shadow, Window(page[0], page[2])).pieces() {
+    Console.print("a piece with {piece.size} vertices")  // 4
+  }
+}
+```
+
+demo/main.stet is a longer example, which draws a tiled yard in perspective. Build it with
+`stet build demo/main.stet -o tmp/demo`, and run `tmp/demo > tmp/yard.svg`.
+
+| Call | What it gives |
+|-|-|
+| `Homography.between(source, target)` | The map that takes four corners to four others. |
+| `Homography.identity()`, `inverse()`, `then(next)` | The map that does nothing, that goes back, or that takes two steps. |
+| `map_point(at)` | A position, or none on or beyond the horizon. |
+| `map_segment(segment)` | A segment, a ray if it reaches the horizon, or `:hidden`. |
+| `map_line(line)` | A line, with the vanishing point where it starts or ends, or `:hidden`. |
+| `map_polygon(polygon, window)` | `:whole` if it's all in front. Otherwise `:trimmed` to the window, in one or more pieces, or `:hidden`. |
+| `map_polygon_within`, `map_segment_within` | Just what's in the window, whether or not it reaches the horizon. Use these to draw. |
+| `vanishing_point(direction)` | Where parallel lines meet in the target, or none if they stay parallel. |
+| `horizon()` | The horizon in the source. `inverse().horizon()` is the skyline in the target. |
+| `magnification(at)` | The local change in area, the most and the least stretch, and whether it's mirrored. |
+| `matrix()` | The 3 by 3 matrix, for a shader or another library. |
+
+A `Point` is a `vectors.Vec2<F64>`, and a `Window` is a rectangle in the target. Bad corners fail
+with a `CornerError`, such as "the target's first, third and fourth corners are in a line" or "the
+picture would fold at the third corner". A NaN, an infinity or an answer that's too large for a
+float fails with a `NumberError`.
+
+## Accuracy and speed
+A map is held exactly, in big integers, so there's no tolerance to choose. Corners land exactly on
+their matches, and every mapped position is one of the two floats next to the true one. Only a long
+chain of composed maps is rounded, to 4,096 bits.
+
+Most points are mapped in floats, in about 10 ns each. Trimming takes about 10 µs a vertex, and
+building and composing a map about 0.3 ms. bench/main.stet measures these.
+
+## What's proved
+These are proved of the exact integer arithmetic:
+- Corners that are accepted have no three in a line, and the matrix that's built from them takes
+  each one to its match, in front of the horizon.
+- A matrix keeps three points of a line in a line. Its inverse, if it has one, takes every point
+  back, and the product of two matrices takes a point where the two steps would.
+- An exact image is turned down as beyond the horizon exactly when it's on or beyond it.
+
+These are proved of the calls themselves:
+- If `map_point` gives every vertex a position, `map_polygon` returns just those positions, with the
+  same count and order. So does `map_polygon_within`, if they're all in the window. No other polygon
+  is called `:whole`.
+
+## What's only tested
+- That good corners are accepted, and which corners a refusal names. Refusals and mapped points are
+  compared with an independent model.
+- The steps between the proved arithmetic and the caller: converting to and from floats, dividing
+  out a matrix's common factor, rounding a long chain, and the float shortcut in `map_point`,
+  including its test for the horizon.
+- Trimming: that the pieces stay in the window, and cover what the polygon did. That each trimmed
+  vertex is in front of the horizon is also checked on every call.
+- Segments, lines, vanishing points, the horizon's line, magnification and `matrix()`.
