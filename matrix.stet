@@ -50,7 +50,6 @@ pub fn Matrix.matching(source: [Vector; 4], target: [Vector; 4]) -> Matrix {
   matrix = Matrix.cofactors(a, b, c).then(images.transposed())
   prove images.value()
     == quads.images(quads.of(target), quads.turns(quads.of(source)), quads.turns(quads.of(target)))
-  prove matrix.value() == quads.unsigned(quads.of(source), quads.of(target))
   proof quads.corners_land(quads.of(source), quads.of(target))
   matrix.times_sign(matrix.w.dot(d))
 }

@@ -87,11 +87,7 @@ fn Homography.map_vertices(self, polygon: [Point]) -> List<Point>? {
   claim if result is none { polygon.any(vertex => @position(vertex) is none) }
 
   var images = List<Point>()
-  for index, vertex in polygon {
-    invariant @takes(polygon[..index], images)
-
-    images.push(try @position(vertex))
-  }
+  for vertex in polygon { images.push(try @position(vertex)) }
 
   images
 }

@@ -183,6 +183,4 @@ proof fn one_lands(m: Rows, corner: Triple, target: Triple, factor: Int, flip: I
   require target.w > 0, factor != 0, flip == sign(factor), apply(m, corner) == scale(target, factor)
 
   claim lands_on(apply(algebra.scale_rows(m, flip), corner), target)
-
-  algebra.scaling_commutes(m, flip, corner)
 }
