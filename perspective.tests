@@ -82,6 +82,18 @@ test "a long chain stays short, and gives the exact chain's answers" {
   }
 }
 
+test "a long chain that's undone step by step leaves points where they were" {
+  var rng = random.new(2), chain = Homography.identity()
+  steps = List.filled_by(40, _ => {
+    Homography.between(square, moved(square, p => p + random_point(edit rng, 0.01)))
+  })
+
+  for step in steps { chain = chain.then(step) }
+  for step in reverse steps { chain = chain.then(step.inverse()) }
+  at = each(point(0, 0), point(0.1, -7), point(1e300, 1e-300))
+  expect chain.map_point(at) == at
+}
+
 test "a chain that squeezes the plane far past any float can still be undone" {
   squeeze = Homography.between(square, moved(square, p => point(p.x, p.y * 1e-300)))
   var chain = Homography.between(road, square)
