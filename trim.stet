@@ -60,6 +60,8 @@ fn crossing(inside: Vector, outside: Vector, line: Vector) -> Vector {
 // nth exit leads to the nth entry. If the outline crosses itself they may not, but any pairing
 // keeps the number of times that it winds around each point.
 fn join(take runs: List<List<Vector>>, line: Vector) -> List<List<Vector>> {
+  claim terminates
+
   entries = order_along(line, runs.map(run => run[0]))
   exits = order_along(line, runs.map(run => run[run.size - 1]))
   var next = List.filled(runs.size, 0)
