@@ -1,7 +1,7 @@
 // Compares the package with a model that shares none of its code or its method. The model goes by
 // way of the unit square, with Heckbert's formulas, on whole numbers that are small enough for
 // Ints.
-import perspective { Homography, Point, point }
+import perspective { Corner, Homography, Point, point }
 import random
 import ../helpers { four }
 
@@ -48,6 +48,21 @@ fn has_three_in_line(corners: [Cell; 4]) -> Bool {
   [0, 1, 2, 3].any(i => are_in_line(corners[i], corners[(i + 1) % 4], corners[(i + 2) % 4]))
 }
 
+fn bends_left(corners: [Cell; 4], at: Int) -> Bool {
+  (before, here, after) = (corners[(at + 3) % 4], corners[at], corners[(at + 1) % 4])
+  (here.x - before.x) * (after.y - here.y) > (after.x - here.x) * (here.y - before.y)
+}
+
+// The bend at a corner is made by every corner but the opposite one. So the corner that bends
+// differently is opposite one that the horizon cuts off, which tells it without looking at a bend.
+fn model_folds(source: [Cell; 4], target: [Cell; 4], sides: [Int]) -> List<Corner> {
+  if sides.find_where(side => sides.count(other => other == side) == 1) is some(cut_off) {
+    return [Corner.all[(cut_off + 2) % 4]]
+  }
+
+  Corner.all.filter(corner => bends_left(source, Int(corner)) != bends_left(target, Int(corner)))
+}
+
 fn random_cells(edit rng: random.Rng) -> [Cell; 4] {
   four(_ => Cell { x: rng.below(9) - 4, y: rng.below(9) - 4 })
 }
@@ -64,11 +79,14 @@ test "corners are refused, and points are mapped, just as the model says" {
       match error {
         :in_line(plane, [a, b, c]) => {
           named = if plane is :source { source } else { target }
+          expect (plane is :source) == has_three_in_line(source)
+          expect Int(a) < Int(b) < Int(c)
           expect are_in_line(named[Int(a)], named[Int(b)], named[Int(c)])
           lined_up += 1
         }
         :folded(corners) => {
           expect is_folded and not is_in_line and 1 <= corners.size <= 2
+          expect corners == model_folds(source, target, sides)
           folded += 1
         }
         :not_finite(_, _) => panic("every corner is finite")
