@@ -68,7 +68,8 @@ pub inline fn Homography.map_point(self, at: Point) -> Point? fails NumberError 
 
 // Returns the map's matrix by rows, for a shader or another library. It multiplies the column
 // (x, y, 1), and the product's last part is positive in front of the horizon. The bottom right
-// entry is 1, or -1 if the origin is beyond the horizon, or 0 if it's on it.
+// entry is 1, or -1 if the origin is beyond the horizon, or 0 if it's on it. In that case, the
+// larger of the bottom row's other entries is 1 or -1.
 pub fn Homography.matrix(self) -> [[F64; 3]; 3] fails NumberError {
   horizon = @exact.w
   unit = if horizon.w.is_zero() { horizon.largest_of_x_and_y() } else { horizon.w.abs() }

@@ -15,6 +15,19 @@ test "a stretch magnifies the same everywhere" {
     == Magnification { area: 6, most: 3, least: 2, is_mirrored: true }
 }
 
+test "a rotation stretches evenly, and rounding never puts the least stretch above the most" {
+  for cosine in 1..12 {
+    for sine in 1..12 {
+      (x_axis, y_axis) = (point(F64(cosine), F64(sine)), point(F64(-sine), F64(cosine)))
+      rotation = Homography.between(square, moved(square, p => x_axis * p.x + y_axis * p.y))
+      expect rotation.magnification(point(0, 0)) is some(found)
+        and found.least <= found.most
+        and found.least.is_near(x_axis.length(), 1e-14)
+        and found.most.is_near(x_axis.length(), 1e-14)
+    }
+  }
+}
+
 test "magnification grows toward the horizon, and ends there" {
   flatten = Homography.between(road, square)
   expect flatten.magnification(point(0, 3))
@@ -52,4 +65,9 @@ test "extreme scales give an answer or a refusal, and never a NaN" {
     == Magnification { area: 0, most: 0, least: 0, is_mirrored: false }
   expect tiny.inverse().magnification(origin) fails :too_large
   expect tiny.magnification(point(F64.nan(), 0)) fails :not_finite
+}
+
+test "a stretch that's too large is refused, even if its parts along the axes aren't" {
+  shear = Homography.between(square, moved(square, p => point(p.x, p.x + p.y)))
+  expect stretch(1.5e308, 1e-300).then(shear).magnification(point(0, 0)) fails :too_large
 }

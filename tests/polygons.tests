@@ -42,6 +42,26 @@ test "a polygon that goes further than a float can is trimmed" {
   expect flatten().map_polygon([road[0], road[1], point(1e308, 3.99)], window()) is :trimmed(_)
 }
 
+test "vertices that are repeated, or that rounding merges, are given once" {
+  to_horizon = [road[0], road[0], road[1], point(4, 1e-323), point(0, 4)]
+  expect Homography.between(road, moved(square, p => p + point(0, 1)))
+      .map_polygon(to_horizon, window())
+    == :trimmed([[point(0, 3), point(0, 1), point(1, 1), point(1, 3)]])
+}
+
+test "a trimmed piece doesn't end with the vertex that it starts with" {
+  // Only the spike's base is repeated, since it leaves the window and returns along the same line.
+  spiked = [point(0, 0), point(1, 0), point(0.5, 3), point(0.5, 9), point(0.5, 3)]
+  expect Homography.identity().map_polygon_within(spiked, window())
+    == :trimmed([[point(0.5, 3), point(0, 0), point(1, 0)]])
+}
+
+test "a piece that rounding collapses to an edge is dropped" {
+  sliver = [point(0, 0), point(1e-30, 0), point(0, 9)]
+  shift = Homography.between(square, moved(square, p => p + point(1, 0)))
+  expect shift.map_polygon_within(sliver, window()) == :hidden
+}
+
 test "a vertex that isn't finite is refused, even after one beyond the horizon" {
   polygon = [point(0, each(0, 9)), road[0], point(F64.nan(), 0)]
   expect flatten().map_polygon(polygon, window()) fails :not_finite
@@ -52,6 +72,7 @@ test "a window takes its corners in either order, and needs an area" {
   expect either.low == point(-1, -1) and either.high == point(2, 3)
   expect Window(point(0, 0), each(point(0, 1), point(1, 0))) fails EmptyWindow {}
   expect Window(point(0, 0), point(F64.infinity(), 1)) fails NumberError.not_finite
+  expect "{EmptyWindow {}}" == "a window needs a width and a height"
 }
 
 test "within a window, a polygon that touches its edges is whole, and one that leaves is trimmed" {
@@ -96,6 +117,7 @@ fn expect_same_cover(
   edit rng: random.Rng,
 ) {
   expect pieces.all(piece => piece.size >= 3 and piece.all(vertex => window().has(vertex)))
+  expect pieces.all(piece => every i in 0..piece.size { piece[i] != piece[(i + 1) % piece.size] })
   back = map.inverse()
   for _ in 0..40 {
     spot = point(rng.float() * 3 - 1, rng.float() * 4 - 1)
