@@ -21,6 +21,21 @@ test "a segment that reaches the horizon runs off to infinity" {
   expect flatten().map_segment(Segment { from: far, to: near }) == :from_end(ray)
 }
 
+test "a ray runs through the images of what's in front of its segment" (seed: u32) {
+  var rng = random.new(seed)
+  map = Homography.between(random_corners(edit rng), random_corners(edit rng))
+  horizon = map.horizon() else panic("random corners have perspective")
+  front = point(-horizon.direction.y, horizon.direction.x)
+  crossing = horizon.through + horizon.direction * (rng.float() * 10)
+  step = front + horizon.direction * (rng.float() * 4 - 2)
+  (near, far) = (crossing + step, crossing - step)
+  :from_start(ray) = map.map_segment(Segment { from: near, to: far }) else panic("it crosses")
+  expect map.map_segment(Segment { from: far, to: near }) == :from_end(ray)
+  expect map.map_point(near) == ray.from
+  expect map.map_point(crossing + step / 2) is some(further)
+    and ((further - ray.from) / (further - ray.from).length() - ray.direction).length() < 1e-6
+}
+
 test "a line along the horizon is whole in front of it, and otherwise hidden" {
   expect flatten().map_line(Line { through: point(7, 2), direction: point(-3, 0) })
     == :whole(Line { through: point(0, 1), direction: point(-1, 0) })

@@ -72,6 +72,7 @@ test "a window takes its corners in either order, and needs an area" {
   expect either.low == point(-1, -1) and either.high == point(2, 3)
   expect Window(point(0, 0), each(point(0, 1), point(1, 0))) fails EmptyWindow {}
   expect Window(point(0, 0), point(F64.infinity(), 1)) fails NumberError.not_finite
+  expect Window(point(1, F64.nan()), point(0, 0)) fails NumberError.not_finite
   expect "{EmptyWindow {}}" == "a window needs a width and a height"
 }
 
