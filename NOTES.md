@@ -27,6 +27,9 @@
   source's, then the target's, then a fold.
 - A fold names the one corner that bends differently from the other three, or else the two whose
   turns are reversed.
+- In a composed map that has been rounded, a point or a direction that matches the horizon for about
+  3,072 bits, and whose image no float holds, counts as on it. So a chain that's undone step by step
+  has no horizon, though it needn't be `==` to the identity.
 - `map_polygon` also trims a polygon whose image is too large for a float.
 - Trimming may start a piece at any vertex, and keeps the outline's direction. It merges repeated
   neighbors, and drops a piece that's left with fewer than three vertices.

@@ -78,6 +78,11 @@ pub fn Vector.largest_of_x_and_y(self) -> Integer {
   if @x.magnitude.compare(@y.magnitude) >= 0 { @x.abs() } else { @y.abs() }
 }
 
+// Returns the length of the longest part.
+pub fn Vector.bit_length(self) -> Int {
+  max(max(@x.magnitude.bit_length(), @y.magnitude.bit_length()), @w.magnitude.bit_length())
+}
+
 pub fn Vector.scale(self, factor: Integer) -> Vector {
   claim result.value() == algebra.scale(@value(), factor.value())
 

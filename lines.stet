@@ -20,14 +20,19 @@ pub fn Homography.map_segment(self, segment: Segment) -> SegmentImage fails Numb
 
 // Returns the direction in which a point's image moves as the point sets off toward another.
 fn Homography.heading(self, from: Point, toward: Point) -> Point fails NumberError {
-  @exact.apply(Vector.of_point(from)).cross(@exact.apply(Vector.of_point(toward))).line_direction()
+  @line_image(Vector.of_point(from), Vector.of_point(toward)).line_direction()
+}
+
+// Returns the image of the line that runs from a point toward another, or in a direction.
+fn Homography.line_image(self, from: Vector, toward: Vector) -> Vector {
+  @exact.apply(from).cross(@exact.apply(toward))
 }
 
 pub fn Homography.map_line(self, line: Line) -> LineImage fails NumberError | ZeroDirection {
-  through = @exact.apply(Vector.of_point(line.through))
-  far_end = @exact.apply(Vector.of_direction(line.direction))
-  if far_end.w.is_zero() and through.w.sign() <= 0 { return :hidden }
-  image = through.cross(far_end).to_line() else panic("only the horizon maps to infinity")
+  (through, direction) = (Vector.of_point(line.through), Vector.of_direction(line.direction))
+  far_end = @image(direction)
+  if far_end.w.is_zero() and @image(through).w.sign() <= 0 { return :hidden }
+  image = @line_image(through, direction).to_line() else panic("only the horizon maps to infinity")
   if far_end.to_point() is some(vanishing) { return :ends_at(image, vanishing) }
   if far_end.negated().to_point() is some(vanishing) { return :starts_at(image, vanishing) }
   :whole(image)
@@ -37,11 +42,11 @@ pub fn Homography.map_line(self, line: Line) -> LineImage fails NumberError | Ze
 // or none if they stay parallel. Opposite directions share one.
 pub fn Homography.vanishing_point(self, direction: Point) -> Point?
     fails NumberError | ZeroDirection {
-  far_end = @exact.apply(Vector.of_direction(direction))
+  far_end = @image(Vector.of_direction(direction))
   (if far_end.w.negative { far_end.negated() } else { far_end }).to_point()
 }
 
 // Returns the line in the source that's sent to infinity, or none if all parallel lines stay
 // parallel. The front is the side where `direction.cross(at - through)` is positive, which is the
 // left if y points up. The target's vanishing points all lie on `inverse().horizon()`.
-pub fn Homography.horizon(self) -> Line? fails NumberError { @exact.w.to_line() }
+pub fn Homography.horizon(self) -> Line? fails NumberError { @horizon_row().to_line() }

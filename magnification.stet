@@ -8,7 +8,7 @@ pub data Magnification { area: F64, most: F64, least: F64, is_mirrored: Bool }
 // Returns none on or beyond the horizon.
 pub fn Homography.magnification(self, at: Point) -> Magnification? fails NumberError {
   source = Vector.of_point(at)
-  image = @exact.apply(source)
+  image = @image(source)
   if image.w.sign() <= 0 { return none }
 
   most = largest_stretch(@gradient(@exact.x, source), @gradient(@exact.y, source))

@@ -124,9 +124,7 @@ pub fn Matrix.shortened(self) -> Matrix {
 }
 
 pub fn Matrix.bit_length(self) -> Int {
-  var longest = 0
-  for entry in @entries() { longest = max(longest, entry.magnitude.bit_length()) }
-  longest
+  max(max(@x.bit_length(), @y.bit_length()), @w.bit_length())
 }
 
 fn Matrix.entries(self) -> [Integer; 9] { [@x.x, @x.y, @x.w, @y.x, @y.y, @y.w, @w.x, @w.y, @w.w] }

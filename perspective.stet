@@ -10,6 +10,7 @@ pub module
 
 part lines, magnification, polygons
 
+import big { Integer }
 import ./corners
 import ./exact { Vector, quotient }
 import ./matrix { Matrix }
@@ -29,7 +30,11 @@ pub type CornerError = corners.CornerError
 
 pub fn point(x: F64, y: F64) -> Point { shapes.point(x, y) }
 
-pub type Homography { exact: Matrix, quick: QuickMatrix }
+// Rounding a long chain moves its horizon by about 2^-4096, and later steps can magnify that. So in
+// a rounded map, only this many bits of the horizon are trusted.
+const horizon_bits = 3072
+
+pub type Homography { exact: Matrix, quick: QuickMatrix, is_rounded: Bool }
 
 pub Homography is Equal
 
@@ -44,17 +49,39 @@ pub fn Homography.between(source: [Point; 4], target: [Point; 4]) -> Homography 
 pub fn Homography.identity() -> Homography { Homography.of(Matrix.identity()) }
 
 // Returns the map from the target back to the source. Every map has one.
-pub fn Homography.inverse(self) -> Homography { Homography.of(@exact.inverse()) }
+pub fn Homography.inverse(self) -> Homography { Homography.of(@exact.inverse(), @is_rounded) }
 
 // Returns the map that applies this one and then `next`. It has a horizon of its own, so it may
 // give a position to a point that has none after the first step alone.
 pub fn Homography.then(self, next: Homography) -> Homography {
-  Homography.of(@exact.then(next.exact).shortened())
+  product = @exact.then(next.exact)
+  shortened = product.shortened()
+  Homography.of(shortened, @is_rounded or next.is_rounded or shortened != product)
 }
 
-fn Homography.of(matrix: Matrix) -> Homography {
+fn Homography.of(matrix: Matrix, was_rounded: Bool = false) -> Homography {
   reduced = matrix.reduced()
-  Homography { exact: reduced, quick: QuickMatrix.of(reduced) }
+
+  // If the matrix is short again, the rounding has canceled out.
+  is_rounded = was_rounded and reduced.bit_length() > horizon_bits
+  Homography { exact: reduced, quick: QuickMatrix.of(reduced), is_rounded }
+}
+
+// Returns the image of a point or a direction, whose weight is 0 on the horizon and negative beyond
+// it. Rounding can leave a speck of weight there, which would fail as an answer that's too large.
+fn Homography.image(self, at: Vector) -> Vector {
+  image = @exact.apply(at)
+  if not @is_rounded { return image }
+  weight_bits = image.w.magnitude.bit_length()
+  is_speck = @exact.w.bit_length() + at.bit_length() - weight_bits > horizon_bits
+  is_past_floats = image.bit_length() - weight_bits > 1024
+  if is_speck and is_past_floats { Vector { ..image, w: Integer.from_int(0) } } else { image }
+}
+
+// Returns the matrix's bottom row, with 0 for any entry that's only there because of rounding.
+fn Homography.horizon_row(self) -> Vector {
+  axes = Matrix.identity()
+  Vector { x: @image(axes.x).w, y: @image(axes.y).w, w: @image(axes.w).w }
 }
 
 // Returns where a point lands, or none if it's on or beyond the horizon.
@@ -62,7 +89,7 @@ pub inline fn Homography.map_point(self, at: Point) -> Point? fails NumberError 
   match @quick.map_point(at) {
     :position(position) => position
     :beyond_horizon => none
-    :unsure => @exact.apply(Vector.of_point(at)).to_point()
+    :unsure => @image(Vector.of_point(at)).to_point()
   }
 }
 
@@ -71,7 +98,7 @@ pub inline fn Homography.map_point(self, at: Point) -> Point? fails NumberError 
 // entry is 1, or -1 if the origin is beyond the horizon, or 0 if it's on it. In that case, the
 // larger of the bottom row's other entries is 1 or -1.
 pub fn Homography.matrix(self) -> [[F64; 3]; 3] fails NumberError {
-  horizon = @exact.w
+  horizon = @horizon_row()
   unit = if horizon.w.is_zero() { horizon.largest_of_x_and_y() } else { horizon.w.abs() }
   [@exact.x.divided(unit), @exact.y.divided(unit), horizon.divided(unit)]
 }

@@ -54,3 +54,21 @@ test "extreme maps give finite answers for extreme shapes" {
     })
   }
 }
+
+// Their entries are so long that even two of these maps are rounded when they're composed.
+test "two extreme maps, composed, still take each corner to its match" {
+  var rng = random.new(2), accepted = 0
+  while accepted < 20 {
+    [a, b, c, _] = four(_ => four(_ => extreme_point(edit rng)))
+    map = Homography.between(a, b).then(Homography.between(b, c)) catch _ { continue }
+    accepted += 1
+    for index in 0..4 { expect map.map_point(a[index]) == c[index] }
+  }
+}
+
+test "a corner that's next to a rounded map's horizon isn't taken to be on it" {
+  source = [point(1e300, 1e16), point(1e-9, 1), point(-1e-300, 1e-100), point(1e100, 0)]
+  target = [point(-5e-324, 0), point(1e-300, 0), point(F64.max_value(), 1e-300), point(1, 1e100)]
+  map = Homography.between(source, target).then(Homography.identity())
+  for index in 0..4 { expect map.map_point(source[index]) == target[index] }
+}
