@@ -54,6 +54,8 @@ pub spec fn sign(n: Int) -> Int {
   if n < 0 { -1 } else { 1 }
 }
 
+pub spec fn is_invertible(m: Rows) -> Bool { determinant(m.x, m.y, m.w) != 0 }
+
 pub proof fn product_applies_both(first: Rows, second: Rows, a: Triple) {
   claim apply(product(first, second), a) == apply(second, apply(first, a))
 }
@@ -69,4 +71,21 @@ pub proof fn determinants_multiply(m: Rows, a: Triple, b: Triple, c: Triple) {
 
 pub proof fn scaling_commutes(m: Rows, factor: Int, a: Triple) {
   claim apply(scale_rows(m, factor), a) == scale(apply(m, a), factor)
+}
+
+pub proof fn scaling_keeps_turns(a: Triple, b: Triple, c: Triple, i: Int, j: Int, k: Int) {
+  require i > 0, j > 0, k > 0
+
+  spec scaled = determinant(scale(a, i), scale(b, j), scale(c, k))
+  claim (scaled > 0) == (determinant(a, b, c) > 0), (scaled < 0) == (determinant(a, b, c) < 0)
+
+  prove scaled == i * j * k * determinant(a, b, c)
+  prove i * j * k > 0
+  keeps_sign(i * j * k, determinant(a, b, c))
+}
+
+pub proof fn keeps_sign(factor: Int, n: Int) {
+  require factor > 0
+
+  claim (factor * n > 0) == (n > 0), (factor * n < 0) == (n < 0)
 }

@@ -3,7 +3,7 @@ import big
 import ./algebra
 import ./exact { Vector, turn }
 import ./quads
-import ./shapes { Point }
+import ./shapes { NumberError, Point }
 
 // Three corners count as in a line if changing their coordinates by about 2^-50 of their size would
 // put them in one. Decimals such as 0.1 and 0.3 are rounded before they get here, and a map that
@@ -40,6 +40,29 @@ pub CornerError is Shown {
 pub fn check(source: [Point; 4], target: [Point; 4]) -> ([Vector; 4], [Vector; 4])
     fails CornerError {
   claim if succeeds { quads.can_match(quads.of(result.0), quads.of(result.1)) }
+  claim if not (are_finite(source) and are_finite(target)) { fails }
+  claim if vectors(source) returns from and vectors(target) returns to {
+    if quads.is_acceptable(quads.of(from), quads.of(to)) {
+      succeeds and result.0 == from and result.1 == to
+    } else {
+      fails
+    }
+  }
+
+  claim if fails :not_finite(plane, corner) {
+    not (if plane is :source { source } else { target })[Int(corner)].is_finite()
+  }
+
+  claim if fails :in_line(plane, named)
+      and vectors(if plane is :source { source } else { target }) returns corners {
+    names_a_line(named, corners)
+  }
+
+  claim if fails :folded(named) and vectors(source) returns from and vectors(target) returns to {
+    quads.is_spread(quads.of(from))
+      and quads.is_spread(quads.of(to))
+      and names_a_fold(named, left_turns(from), left_turns(to))
+  }
 
   from = check_quadrilateral(:source, source)
   to = check_quadrilateral(:target, target)
@@ -48,10 +71,57 @@ pub fn check(source: [Point; 4], target: [Point; 4]) -> ([Vector; 4], [Vector; 4
   (from, to)
 }
 
+// The caller's corners, as claims refer to them.
+pub fn vectors(points: [Point; 4]) -> [Vector; 4] fails NumberError {
+  claim succeeds == are_finite(points)
+
+  [a, b, c, d] = points
+  [Vector.of_point(a), Vector.of_point(b), Vector.of_point(c), Vector.of_point(d)]
+}
+
+pub spec fn are_finite(points: [Point; 4]) -> Bool {
+  points[0].is_finite()
+    and points[1].is_finite()
+    and points[2].is_finite()
+    and points[3].is_finite()
+}
+
+pub spec fn names_a_line(named: [Corner; 3], corners: [Vector; 4]) -> Bool {
+  (a, b, c) = (Int(named[0]), Int(named[1]), Int(named[2]))
+  a < b < c and quads.is_nearly_in_line(corners[a].value(), corners[b].value(), corners[c].value())
+}
+
+// Whether one or two corners are named, whose turns are all reversed while the others' are all
+// kept. If it's just one, it may also be the other way around.
+pub spec fn names_a_fold(named: [Corner], from: [Bool; 4], to: [Bool; 4]) -> Bool {
+  are_reversed = every corner: Corner {
+    named.has(corner) == (from[Int(corner)] != to[Int(corner)])
+  }
+
+  are_kept = every corner: Corner { named.has(corner) == (from[Int(corner)] == to[Int(corner)]) }
+  (named.size == 1 and (are_reversed or are_kept)) or (named.size == 2 and are_reversed)
+}
+
 fn check_quadrilateral(plane: Plane, points: [Point; 4]) -> [Vector; 4] fails CornerError {
   claim if succeeds {
     quads.are_points(quads.of(result)) and quads.all_turn(quads.turns(quads.of(result)))
   }
+
+  claim if succeeds { are_finite(points) }
+  claim if vectors(points) returns corners {
+    if quads.is_spread(quads.of(corners)) {
+      succeeds and result == corners
+    } else {
+      fails :in_line(_, named) and names_a_line(named, corners)
+    }
+  }
+
+  claim if fails :not_finite(named, corner) {
+    named == plane and not points[Int(corner)].is_finite()
+  }
+
+  claim if fails :in_line(named, _) { named == plane }
+  claim never fails :folded(_)
 
   corners = [
     exact_corner(plane, :first, points),
@@ -63,8 +133,9 @@ fn check_quadrilateral(plane: Plane, points: [Point; 4]) -> [Vector; 4] fails Co
   [a, b, c, d] = corners
   if is_in_line(a, b, c) { fail :in_line(plane, [:first, :second, :third]) }
   if is_in_line(a, b, d) { fail :in_line(plane, [:first, :second, :fourth]) }
-  if is_in_line(c, a, d) { fail :in_line(plane, [:first, :third, :fourth]) }
+  if is_in_line(a, c, d) { fail :in_line(plane, [:first, :third, :fourth]) }
   if is_in_line(b, c, d) { fail :in_line(plane, [:second, :third, :fourth]) }
+  proof quads.outline_turns(quads.of(corners))
   corners
 }
 
@@ -74,14 +145,19 @@ fn exact_corner(plane: Plane, corner: Corner, points: [Point; 4]) -> Vector fail
 
 fn is_in_line(a: Vector, b: Vector, c: Vector) -> Bool {
   claim if algebra.determinant(a.value(), b.value(), c.value()) == 0 { result }
+  claim result == quads.is_nearly_in_line(a.value(), b.value(), c.value())
 
-  // Each coordinate's size, times how fast the turn changes with that coordinate.
-  var leeway = big.Nat.zero()
-  for (corner, opposite) in [(a, b.cross(c)), (b, c.cross(a)), (c, a.cross(b))] {
-    leeway = leeway.add(corner.x.mul(opposite.x).magnitude).add(corner.y.mul(opposite.y).magnitude)
-  }
-
+  leeway = sway(a, b, c).add(sway(b, c, a)).add(sway(c, a, b))
+  proof big.power_of_two_is_shift(trusted_bits)
   turn(a, b, c).magnitude.compare(leeway.shr(trusted_bits)) <= 0
+}
+
+// Adds up each of a corner's coordinates' size, times how fast the turn changes with it.
+fn sway(corner: Vector, next: Vector, last: Vector) -> big.Nat {
+  claim result.value() == quads.sway(corner.value(), next.value(), last.value())
+
+  opposite = next.cross(last)
+  corner.x.mul(opposite.x).magnitude.add(corner.y.mul(opposite.y).magnitude)
 }
 
 fn left_turns(corners: [Vector; 4]) -> [Bool; 4] {
@@ -106,6 +182,8 @@ fn folded_corners(source_turns: [Bool; 4], target_turns: [Bool; 4]) -> List<Corn
   claim result.is_empty() == every index in 1..4 {
     (source_turns[index] == target_turns[index]) == (source_turns[0] == target_turns[0])
   }
+
+  claim result.is_empty() or names_a_fold(result, source_turns, target_turns)
 
   reversed = Corner.all.filter(corner => source_turns[Int(corner)] != target_turns[Int(corner)])
   if reversed.size <= 2 { reversed } else { Corner.all.filter(corner => not reversed.has(corner)) }

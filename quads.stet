@@ -1,6 +1,6 @@
-// The proof that the matrix which is built from two sets of corners takes each to its match. None
-// of this is compiled.
-import ./algebra { Rows, Triple, apply, cofactors, determinant, dot, mix, scale, sign }
+// Which corners can be matched, and the proof that the matrix which is built from them takes each
+// to its match. None of this is compiled.
+import ./algebra { Rows, Triple, apply, cofactors, cross, determinant, dot, mix, scale, sign }
 import ./exact { Vector }
 
 pub spec data Quad { a: Triple, b: Triple, c: Triple, d: Triple }
@@ -44,6 +44,26 @@ pub spec fn are_points(quad: Quad) -> Bool {
 
 pub spec fn can_match(source: Quad, target: Quad) -> Bool {
   are_points(source) and are_points(target) and turn_alike(turns(source), turns(target))
+}
+
+// How much the turn changes, to first order, if a corner's coordinates change by their own size.
+pub spec fn sway(corner: Triple, next: Triple, last: Triple) -> Int {
+  (corner.x * cross(next, last).x).abs() + (corner.y * cross(next, last).y).abs()
+}
+
+pub spec fn is_nearly_in_line(a: Triple, b: Triple, c: Triple) -> Bool {
+  determinant(a, b, c).abs() * (1 << 50) <= sway(a, b, c) + sway(b, c, a) + sway(c, a, b)
+}
+
+pub spec fn is_spread(quad: Quad) -> Bool {
+  not is_nearly_in_line(quad.a, quad.b, quad.c)
+    and not is_nearly_in_line(quad.a, quad.b, quad.d)
+    and not is_nearly_in_line(quad.a, quad.c, quad.d)
+    and not is_nearly_in_line(quad.b, quad.c, quad.d)
+}
+
+pub spec fn is_acceptable(source: Quad, target: Quad) -> Bool {
+  is_spread(source) and is_spread(target) and turn_alike(turns(source), turns(target))
 }
 
 // The image is in front of the horizon, and at the target's position.
@@ -102,6 +122,7 @@ spec fn scales(m: Rows, source: Quad, target: Quad, k: Turns) -> Bool {
 pub proof fn outline_turns(quad: Quad) {
   claim determinant(quad.d, quad.a, quad.b) == turns(quad).c
   claim determinant(quad.c, quad.d, quad.a) == -turns(quad).b
+  claim determinant(quad.a, quad.c, quad.d) == -turns(quad).b
 }
 
 pub proof fn corners_land(source: Quad, target: Quad) {
@@ -183,4 +204,53 @@ proof fn one_lands(m: Rows, corner: Triple, target: Triple, factor: Int, flip: I
   require target.w > 0, factor != 0, flip == sign(factor), apply(m, corner) == scale(target, factor)
 
   claim lands_on(apply(algebra.scale_rows(m, flip), corner), target)
+}
+
+// So corners that are refused as a fold have no map at all, and a map that matches has an inverse.
+pub proof fn matching_keeps_turns(m: Rows, source: Quad, target: Quad) {
+  require are_points(target), all_turn(turns(target)), takes(m, source, target)
+
+  claim turn_alike(turns(source), turns(target))
+  claim algebra.is_invertible(m)
+
+  keeps_turn(m, source.b, source.c, source.d, target.b, target.c, target.d)
+  keeps_turn(m, source.c, source.a, source.d, target.c, target.a, target.d)
+  keeps_turn(m, source.a, source.b, source.d, target.a, target.b, target.d)
+  keeps_turn(m, source.a, source.b, source.c, target.a, target.b, target.c)
+  signs_agree(determinant(m.x, m.y, m.w), turns(source), turns(target))
+}
+
+spec fn follows(to: Int, factor: Int, from: Int) -> Bool {
+  (to > 0) == (factor * from > 0) and (to < 0) == (factor * from < 0)
+}
+
+proof fn signs_agree(factor: Int, from: Turns, to: Turns) {
+  require all_turn(to)
+  require follows(to.a, factor, from.a), follows(to.b, factor, from.b)
+  require follows(to.c, factor, from.c), follows(to.d, factor, from.d)
+
+  claim factor != 0 and turn_alike(from, to)
+}
+
+proof fn keeps_turn(m: Rows, a: Triple, b: Triple, c: Triple, p: Triple, q: Triple, r: Triple) {
+  require p.w > 0, q.w > 0, r.w > 0
+  require lands_on(apply(m, a), p), lands_on(apply(m, b), q), lands_on(apply(m, c), r)
+
+  claim follows(determinant(p, q, r), determinant(m.x, m.y, m.w), determinant(a, b, c))
+
+  algebra.determinants_multiply(m, a, b, c)
+  same_points_turn_alike(apply(m, a), apply(m, b), apply(m, c), p, q, r)
+}
+
+proof fn same_points_turn_alike(a: Triple, b: Triple, c: Triple, p: Triple, q: Triple, r: Triple) {
+  require p.w > 0, q.w > 0, r.w > 0, lands_on(a, p), lands_on(b, q), lands_on(c, r)
+
+  claim follows(determinant(p, q, r), 1, determinant(a, b, c))
+
+  prove scale(a, p.w) == scale(p, a.w),
+    scale(b, q.w) == scale(q, b.w),
+    scale(c, r.w) == scale(r, c.w)
+
+  algebra.scaling_keeps_turns(a, b, c, p.w, q.w, r.w)
+  algebra.scaling_keeps_turns(p, q, r, a.w, b.w, c.w)
 }
