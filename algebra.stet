@@ -54,6 +54,17 @@ pub spec fn sign(n: Int) -> Int {
   if n < 0 { -1 } else { 1 }
 }
 
+// A positive multiple of the inverse.
+pub spec fn inverse(m: Rows) -> Rows { scale_rows(adjugate(m), sign(determinant(m.x, m.y, m.w))) }
+
+pub spec fn diagonal(n: Int) -> Rows {
+  Rows {
+    x: Triple { x: n, y: 0, w: 0 },
+    y: Triple { x: 0, y: n, w: 0 },
+    w: Triple { x: 0, y: 0, w: n },
+  }
+}
+
 pub spec fn is_invertible(m: Rows) -> Bool { determinant(m.x, m.y, m.w) != 0 }
 
 pub proof fn product_applies_both(first: Rows, second: Rows, a: Triple) {
@@ -89,3 +100,45 @@ pub proof fn keeps_sign(factor: Int, n: Int) {
 
   claim (factor * n > 0) == (n > 0), (factor * n < 0) == (n < 0)
 }
+
+pub proof fn inverse_cancels(m: Rows) {
+  claim product(m, inverse(m)) == diagonal(determinant(m.x, m.y, m.w).abs())
+
+  spec size = determinant(m.x, m.y, m.w)
+  prove product(m, adjugate(m)) == diagonal(size)
+  products_scale(m, adjugate(m), sign(size))
+}
+
+pub proof fn products_scale(first: Rows, second: Rows, factor: Int) {
+  claim product(scale_rows(first, factor), second) == scale_rows(product(first, second), factor)
+  claim product(first, scale_rows(second, factor)) == scale_rows(product(first, second), factor)
+
+  mixes_scale(first, second.x, factor)
+  mixes_scale(first, second.y, factor)
+  mixes_scale(first, second.w, factor)
+}
+
+proof fn mixes_scale(m: Rows, a: Triple, factor: Int) {
+  claim mix(scale_rows(m, factor), a) == scale(mix(m, a), factor)
+  claim mix(m, scale(a, factor)) == scale(mix(m, a), factor)
+}
+
+pub proof fn product_is_invertible(first: Rows, second: Rows) {
+  claim is_invertible(product(first, second)) == (is_invertible(first) and is_invertible(second))
+
+  transposing_mixes(first, second.x)
+  transposing_mixes(first, second.y)
+  transposing_mixes(first, second.w)
+  transposing_keeps_determinant(first)
+  determinants_multiply(transposed(first), second.x, second.y, second.w)
+  is_zero_product(determinant(first.x, first.y, first.w), determinant(second.x, second.y, second.w))
+}
+
+proof fn transposing_mixes(m: Rows, a: Triple) { claim mix(m, a) == apply(transposed(m), a) }
+
+proof fn transposing_keeps_determinant(m: Rows) {
+  spec t = transposed(m)
+  claim determinant(t.x, t.y, t.w) == determinant(m.x, m.y, m.w)
+}
+
+proof fn is_zero_product(a: Int, b: Int) { claim (a * b == 0) == (a == 0 or b == 0) }

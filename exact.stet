@@ -2,6 +2,7 @@
 // Every finite float is a fraction, and a Vector holds two of them over one denominator.
 import big { Integer }
 import ./algebra { Triple }
+import ./rounding
 import ./shapes { Line, NumberError, Point, ZeroDirection }
 
 // A Vector stands for one of three things, and multiplying it by a positive number changes none:
@@ -80,7 +81,14 @@ pub fn Vector.largest_of_x_and_y(self) -> Integer {
 
 // Returns the length of the longest part.
 pub fn Vector.bit_length(self) -> Int {
-  max(max(@x.magnitude.bit_length(), @y.magnitude.bit_length()), @w.magnitude.bit_length())
+  claim result >= 0 and rounding.row_is_within(@value(), big.power(2, result))
+
+  (x, y, w) = (@x.magnitude.bit_length(), @y.magnitude.bit_length(), @w.magnitude.bit_length())
+  longest = max(max(x, y), w)
+  proof big.power_of_two_is_monotonic(x, longest)
+  proof big.power_of_two_is_monotonic(y, longest)
+  proof big.power_of_two_is_monotonic(w, longest)
+  longest
 }
 
 pub fn Vector.scale(self, factor: Integer) -> Vector {

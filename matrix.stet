@@ -1,9 +1,10 @@
 // Exact 3 by 3 matrices. Multiplying one by a positive number leaves its map as it was, but its
 // sign matters, since that says which side of the horizon is in front.
-import big { Integer }
+import big { Integer, power }
 import ./algebra { Rows }
 import ./exact { Vector, turn }
 import ./quads
+import ./rounding
 
 // How many bits of precision a long chain of composed maps keeps. Floats run from 2^-1074 to
 // 2^1024, so an error this small moves none of them by as much as the smallest.
@@ -70,8 +71,7 @@ pub fn Matrix.pull_back(self, line: Vector) -> Vector {
 
 // Returns a positive multiple of the inverse, so that what was in front is still in front.
 pub fn Matrix.inverse(self) -> Matrix {
-  claim result.value()
-    == algebra.scale_rows(algebra.adjugate(@value()), algebra.sign(@determinant().value()))
+  claim result.value() == algebra.inverse(@value())
 
   Matrix.cofactors(@x, @y, @w).transposed().times_sign(@determinant())
 }
@@ -117,14 +117,38 @@ pub fn Matrix.reduced(self) -> Matrix {
 // entries longer, and composing the next one slower. The error is measured against the inverse, and
 // not the largest entry, so the matrix can't become singular however hard it squeezes the plane.
 pub fn Matrix.shortened(self) -> Matrix {
+  claim if algebra.is_invertible(@value()) {
+    algebra.is_invertible(result.value())
+      and rounding.is_close(result.value(), @value(), power(2, 4092))
+  }
+
+  claim if @bit_length() <= 4096 { result == self }
+
+  proof rounding.exact_is_close(@value(), power(2, 4092))
   if @bit_length() <= kept_bits { return self }
-  spare = @determinant().magnitude.bit_length() - @inverse().bit_length() - kept_bits
+  (determinant, inverse) = (@determinant(), @inverse())
+  spare = determinant.magnitude.bit_length() - inverse.bit_length() - kept_bits
   if spare <= 0 { return self }
-  @map(entry => Integer.from_sign_and_magnitude(entry.negative, entry.magnitude.shr(spare)))
+  rounded = @map(entry => drop_bits(entry, spare))
+  proof rounding.spare_bits_can_go(rounded.value(), @value(), spare, inverse.bit_length(), 4092)
+  rounded
+}
+
+fn drop_bits(number: Integer, count: Size) -> Integer {
+  claim (number.value() - result.value() * power(2, count)).abs() <= power(2, count)
+
+  Integer.from_sign_and_magnitude(number.negative, number.magnitude.shr(count))
 }
 
 pub fn Matrix.bit_length(self) -> Int {
-  max(max(@x.bit_length(), @y.bit_length()), @w.bit_length())
+  claim result >= 0 and rounding.is_within(@value(), power(2, result))
+
+  (x, y, w) = (@x.bit_length(), @y.bit_length(), @w.bit_length())
+  longest = max(max(x, y), w)
+  proof big.power_of_two_is_monotonic(x, longest)
+  proof big.power_of_two_is_monotonic(y, longest)
+  proof big.power_of_two_is_monotonic(w, longest)
+  longest
 }
 
 fn Matrix.entries(self) -> [Integer; 9] { [@x.x, @x.y, @x.w, @y.x, @y.y, @y.w, @w.x, @w.y, @w.w] }
