@@ -109,6 +109,18 @@ pub proof fn inverse_cancels(m: Rows) {
   products_scale(m, adjugate(m), sign(size))
 }
 
+pub proof fn inverse_is_invertible(m: Rows) {
+  require is_invertible(m)
+
+  claim is_invertible(inverse(m))
+
+  inverse_cancels(m)
+  diagonal_is_invertible(determinant(m.x, m.y, m.w).abs())
+  product_is_invertible(m, inverse(m))
+}
+
+proof fn diagonal_is_invertible(n: Int) { claim n == 0 or is_invertible(diagonal(n)) }
+
 pub proof fn products_scale(first: Rows, second: Rows, factor: Int) {
   claim product(scale_rows(first, factor), second) == scale_rows(product(first, second), factor)
   claim product(first, scale_rows(second, factor)) == scale_rows(product(first, second), factor)

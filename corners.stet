@@ -64,9 +64,15 @@ pub fn check(source: [Point; 4], target: [Point; 4]) -> ([Vector; 4], [Vector; 4
       and names_a_fold(named, left_turns(from), left_turns(to))
   }
 
+  // A fold is only refused if no map at all could match the corners.
+  claim if fails :folded(_) and vectors(source) returns from and vectors(target) returns to {
+    quads.cannot_match(quads.of(from), quads.of(to))
+  }
+
   from = check_quadrilateral(:source, source)
   to = check_quadrilateral(:target, target)
   folds = folded_corners(left_turns(from), left_turns(to))
+  proof quads.folds_cannot_match(quads.of(from), quads.of(to))
   if not folds.is_empty() { fail :folded(folds) }
   (from, to)
 }

@@ -3,6 +3,7 @@
 import big { Integer, power }
 import ./algebra { Rows }
 import ./exact { Vector, turn }
+import ./maps
 import ./quads
 import ./rounding
 
@@ -16,6 +17,8 @@ pub data Matrix { x: Vector, y: Vector, w: Vector }
 pub spec fn Matrix.value(self) -> Rows { Rows { x: @x.value(), y: @y.value(), w: @w.value() } }
 
 pub fn Matrix.identity() -> Matrix {
+  claim result.value() == algebra.diagonal(1)
+
   (zero, one) = (Integer.from_int(0), Integer.from_int(1))
   Matrix {
     x: Vector { x: one, y: zero, w: zero },
@@ -107,10 +110,26 @@ fn Matrix.times_sign(self, number: Integer) -> Matrix {
 
 // Divides out the entries' common factor, so that equal maps have equal matrices.
 pub fn Matrix.reduced(self) -> Matrix {
+  claim maps.is_multiple(@value(), result.value())
+
   var common = big.Nat.zero()
   for entry in @entries() { common = common.gcd(entry.magnitude) }
   divisor = common.to_integer()
-  @map(entry => entry.div_rem_truncated(divisor)?.quotient else panic("the matrix isn't all zeros"))
+  reduced = @map(entry => divide_exactly(entry, divisor))
+  proof maps.scaling_is_a_multiple(@value(), reduced.value(), maps.Factor {
+    value: divisor.value(),
+  })
+
+  reduced
+}
+
+// The library's gcd isn't proved, so this checks the remainder, which it gets for nothing.
+fn divide_exactly(number: Integer, divisor: Integer) -> Integer {
+  claim divisor.value() != 0 and result.value() * divisor.value() == number.value()
+
+  division = number.div_rem_truncated(divisor) else panic("the matrix isn't all zeros")
+  if not division.remainder.is_zero() { panic("the common factor divides every entry") }
+  division.quotient
 }
 
 // Drops the low bits that no float could notice. Without this, each map in a chain would make the

@@ -11,9 +11,12 @@ pub module
 part lines, magnification, polygons
 
 import big { Integer }
+import ./algebra { is_invertible }
 import ./corners
 import ./exact { Vector, quotient }
+import ./maps
 import ./matrix { Matrix }
+import ./quads
 import ./quick { QuickMatrix }
 import ./shapes
 import ./trim
@@ -35,32 +38,62 @@ pub fn point(x: F64, y: F64) -> Point { shapes.point(x, y) }
 const horizon_bits = 3072
 
 pub type Homography { exact: Matrix, quick: QuickMatrix, is_rounded: Bool }
+  claim is_invertible(@exact.value())
 
 pub Homography is Equal
 
 // Returns the map that takes each corner of `source` to the same corner of `target`. The corners
 // may be in any order, as long as it's the same for both.
 pub fn Homography.between(source: [Point; 4], target: [Point; 4]) -> Homography fails CornerError {
+  claim if not (corners.are_finite(source) and corners.are_finite(target)) { fails }
+  claim if corners.vectors(source) returns a and corners.vectors(target) returns b {
+    if quads.is_acceptable(quads.of(a), quads.of(b)) {
+      succeeds
+        and quads.takes(result.exact.value(), quads.of(a), quads.of(b))
+        and not result.is_rounded
+    } else {
+      fails
+    }
+  }
+
+  claim if fails CornerError(error) {
+    corners.check(source, target) fails CornerError(same) and same == error
+  }
+
   (from, to) = corners.check(source, target)
-  Homography.of(Matrix.matching(from, to))
+  matrix = Matrix.matching(from, to)
+  proof quads.matching_keeps_turns(matrix.value(), quads.of(from), quads.of(to))
+  map = Homography.of(matrix)
+  proof maps.multiples_take_alike(matrix.value(), map.exact.value(), quads.of(from), quads.of(to))
+  map
 }
 
 // Returns the map that leaves every point where it is.
 pub fn Homography.identity() -> Homography { Homography.of(Matrix.identity()) }
 
 // Returns the map from the target back to the source. Every map has one.
-pub fn Homography.inverse(self) -> Homography { Homography.of(@exact.inverse(), @is_rounded) }
+pub fn Homography.inverse(self) -> Homography {
+  proof algebra.inverse_is_invertible(@exact.value())
+  Homography.of(@exact.inverse(), @is_rounded)
+}
 
 // Returns the map that applies this one and then `next`. It has a horizon of its own, so it may
 // give a position to a point that has none after the first step alone.
 pub fn Homography.then(self, next: Homography) -> Homography {
   product = @exact.then(next.exact)
+  proof algebra.product_is_invertible(@exact.value(), next.exact.value())
   shortened = product.shortened()
   Homography.of(shortened, @is_rounded or next.is_rounded or shortened != product)
 }
 
 fn Homography.of(matrix: Matrix, was_rounded: Bool = false) -> Homography {
+  proved require is_invertible(matrix.value())
+
+  claim maps.is_multiple(matrix.value(), result.exact.value())
+  claim was_rounded or not result.is_rounded
+
   reduced = matrix.reduced()
+  proof maps.multiples_are_invertible(matrix.value(), reduced.value())
 
   // If the matrix is short again, the rounding has canceled out.
   is_rounded = was_rounded and reduced.bit_length() > horizon_bits

@@ -80,6 +80,10 @@ pub spec fn takes(m: Rows, source: Quad, target: Quad) -> Bool {
     and lands_on(apply(m, source.d), target.d)
 }
 
+pub spec fn cannot_match(source: Quad, target: Quad) -> Bool {
+  every m: Rows { not takes(m, source, target) }
+}
+
 pub spec fn images(target: Quad, from: Turns, to: Turns) -> Rows {
   Rows {
     x: scale(target.a, to.a * from.b * from.c),
@@ -206,7 +210,18 @@ proof fn one_lands(m: Rows, corner: Triple, target: Triple, factor: Int, flip: I
   claim lands_on(apply(algebra.scale_rows(m, flip), corner), target)
 }
 
-// So corners that are refused as a fold have no map at all, and a map that matches has an inverse.
+pub proof fn folds_cannot_match(source: Quad, target: Quad) {
+  require are_points(target), all_turn(turns(target))
+
+  claim turn_alike(turns(source), turns(target)) or cannot_match(source, target)
+
+  prove every m: Rows {
+    if takes(m, source, target) { turn_alike(turns(source), turns(target)) }
+  } by {
+    matching_keeps_turns(m, source, target)
+  }
+}
+
 pub proof fn matching_keeps_turns(m: Rows, source: Quad, target: Quad) {
   require are_points(target), all_turn(turns(target)), takes(m, source, target)
 
