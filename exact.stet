@@ -82,6 +82,7 @@ pub fn Vector.largest_of_x_and_y(self) -> Integer {
 // Returns the length of the longest part.
 pub fn Vector.bit_length(self) -> Int {
   claim result >= 0 and rounding.row_is_within(@value(), big.power(2, result))
+  claim result == 0 or not rounding.row_is_within(@value(), big.power(2, result - 1) - 1)
 
   (x, y, w) = (@x.magnitude.bit_length(), @y.magnitude.bit_length(), @w.magnitude.bit_length())
   longest = max(max(x, y), w)

@@ -141,10 +141,11 @@ pub fn Matrix.shortened(self) -> Matrix {
       and rounding.is_close(result.value(), @value(), power(2, 4092))
   }
 
-  claim if @bit_length() <= 4096 { result == self }
+  claim if rounding.is_within(@value(), power(2, 4096) - 1) { result == self }
 
   proof rounding.exact_is_close(@value(), power(2, 4092))
   if @bit_length() <= kept_bits { return self }
+  proof big.power_of_two_is_monotonic(kept_bits, @bit_length() - 1)
   (determinant, inverse) = (@determinant(), @inverse())
   spare = determinant.magnitude.bit_length() - inverse.bit_length() - kept_bits
   if spare <= 0 { return self }
@@ -161,6 +162,7 @@ fn drop_bits(number: Integer, count: Size) -> Integer {
 
 pub fn Matrix.bit_length(self) -> Int {
   claim result >= 0 and rounding.is_within(@value(), power(2, result))
+  claim result == 0 or not rounding.is_within(@value(), power(2, result - 1) - 1)
 
   (x, y, w) = (@x.bit_length(), @y.bit_length(), @w.bit_length())
   longest = max(max(x, y), w)

@@ -18,6 +18,7 @@ import ./maps
 import ./matrix { Matrix }
 import ./quads
 import ./quick { QuickMatrix }
+import ./rounding
 import ./shapes
 import ./trim
 
@@ -69,21 +70,41 @@ pub fn Homography.between(source: [Point; 4], target: [Point; 4]) -> Homography 
 }
 
 // Returns the map that leaves every point where it is.
-pub fn Homography.identity() -> Homography { Homography.of(Matrix.identity()) }
+pub fn Homography.identity() -> Homography {
+  claim maps.is_multiple(algebra.diagonal(1), result.exact.value())
+
+  Homography.of(Matrix.identity())
+}
 
 // Returns the map from the target back to the source. Every map has one.
 pub fn Homography.inverse(self) -> Homography {
+  claim maps.is_multiple(algebra.inverse(@exact.value()), result.exact.value())
+  claim maps.undoes(result.exact.value(), @exact.value())
+
   proof algebra.inverse_is_invertible(@exact.value())
-  Homography.of(@exact.inverse(), @is_rounded)
+  inverse = Homography.of(@exact.inverse(), @is_rounded)
+  proof maps.inverse_undoes(inverse.exact.value(), @exact.value())
+  inverse
 }
 
 // Returns the map that applies this one and then `next`. It has a horizon of its own, so it may
 // give a position to a point that has none after the first step alone.
 pub fn Homography.then(self, next: Homography) -> Homography {
+  spec both = algebra.product(@exact.value(), next.exact.value())
+
+  claim rounding.is_close(result.exact.value(), both, big.power(2, 4092))
+  claim if rounding.is_within(both, big.power(2, 4096) - 1) {
+    maps.is_multiple(both, result.exact.value())
+      and maps.does_both(result.exact.value(), @exact.value(), next.exact.value())
+  }
+
   product = @exact.then(next.exact)
   proof algebra.product_is_invertible(@exact.value(), next.exact.value())
   shortened = product.shortened()
-  Homography.of(shortened, @is_rounded or next.is_rounded or shortened != product)
+  map = Homography.of(shortened, @is_rounded or next.is_rounded or shortened != product)
+  proof maps.multiples_are_close(shortened.value(), map.exact.value(), both, big.power(2, 4092))
+  proof maps.product_does_both(map.exact.value(), @exact.value(), next.exact.value())
+  map
 }
 
 fn Homography.of(matrix: Matrix, was_rounded: Bool = false) -> Homography {
