@@ -7,6 +7,10 @@ pub data Magnification { area: F64, most: F64, least: F64, is_mirrored: Bool }
 
 // Returns none on or beyond the horizon.
 pub fn Homography.magnification(self, at: Point) -> Magnification? fails NumberError {
+  claim if succeeds and Vector.of_point(at) returns spot {
+    if result is none { not @is_in_front(spot) or @is_rounded } else { @is_in_front(spot) }
+  }
+
   source = Vector.of_point(at)
   image = @image(source)
   if image.w.sign() <= 0 { return none }

@@ -40,6 +40,7 @@ const horizon_bits = 3072
 
 pub type Homography { exact: Matrix, quick: QuickMatrix, is_rounded: Bool }
   claim is_invertible(@exact.value())
+  claim identical(@quick, QuickMatrix.of(@exact))
 
 pub Homography is Equal
 
@@ -121,9 +122,18 @@ fn Homography.of(matrix: Matrix, was_rounded: Bool = false) -> Homography {
   Homography { exact: reduced, quick: QuickMatrix.of(reduced), is_rounded }
 }
 
+spec fn Homography.is_in_front(self, at: Vector) -> Bool {
+  algebra.dot(@exact.w.value(), at.value()) > 0
+}
+
 // Returns the image of a point or a direction, whose weight is 0 on the horizon and negative beyond
 // it. Rounding can leave a speck of weight there, which would fail as an answer that's too large.
 fn Homography.image(self, at: Vector) -> Vector {
+  spec exact_image = algebra.apply(@exact.value(), at.value())
+
+  claim result.x.value() == exact_image.x and result.y.value() == exact_image.y
+  claim result.w.value() == exact_image.w or (@is_rounded and result.w.value() == 0)
+
   image = @exact.apply(at)
   if not @is_rounded { return image }
   weight_bits = image.w.magnitude.bit_length()
@@ -140,6 +150,20 @@ fn Homography.horizon_row(self) -> Vector {
 
 // Returns where a point lands, or none if it's on or beyond the horizon.
 pub inline fn Homography.map_point(self, at: Point) -> Point? fails NumberError {
+  claim if not at.is_finite() { fails :not_finite }
+  claim if succeeds and Vector.of_point(at) returns source {
+    if result is none {
+      not @is_in_front(source) or @quick.is_clearly_on(-1, at) or @is_rounded
+    } else {
+      @is_in_front(source) or @quick.is_clearly_on(1, at)
+    }
+  }
+
+  // The prover can't tie a float to the exact number that it was rounded from.
+  tested claim if succeeds and result is some(position) {
+    position.is_finite() and @exact.w.dot(Vector.of_point(at)).sign() > 0
+  }
+
   match @quick.map_point(at) {
     :position(position) => position
     :beyond_horizon => none

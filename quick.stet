@@ -40,12 +40,24 @@ fn Wide.of(entry: Integer, unit: Integer) -> Wide {
   Wide { high, low: quotient(entry.mul(rounded.w).sub(rounded.x.mul(unit)), unit.mul(rounded.w)) }
 }
 
+// Whether the horizon's row is positive at a point, or negative if `side` is -1, by a margin that
+// rounding can't cross. Each term is rounded at most four times, counting its entry, so the sum is
+// off by less than 1e-15 of the terms. What underflows is less than 1e-200.
+pub spec fn QuickMatrix.is_clearly_on(self, side: F64, at: Point) -> Bool {
+  (x, y, w) = (@w.x.high * at.x, @w.y.high * at.y, @w.w.high)
+  at.x.abs() <= 1e100
+    and at.y.abs() <= 1e100
+    and (x + y + w) * side >= (x.abs() + y.abs() + w.abs()) * 1e-9 + 1e-100
+}
+
 pub inline fn QuickMatrix.map_point(self, at: Point) -> QuickAnswer {
   claim if not at.is_finite() { result is :unsure }
+  claim if result is :position(_) { @is_clearly_on(1, at) }
+  claim (result is :beyond_horizon) == @is_clearly_on(-1, at)
 
   if not (at.x.abs() <= largest and at.y.abs() <= largest) { return :unsure }
   w = @w.dot(at) else return :unsure
-  if w.high < 0 { return :beyond_horizon }
+  if @w.estimate(at) < 0 { return :beyond_horizon }
   x = @x.dot(at) else return :unsure
   y = @y.dot(at) else return :unsure
   :position(point(x.divide(w), y.divide(w)))
@@ -57,9 +69,12 @@ inline fn Row.dot(self, at: Point) -> Wide? {
   partial = two_sum(x.high, y.high)
   total = two_sum(partial.high, @w.high)
   terms = x.high.abs() + y.high.abs() + @w.high.abs()
-  if total.high.abs() < terms * least_share + smallest { return none }
+  if not (@estimate(at).abs() >= terms * least_share + smallest) { return none }
   two_sum(total.high, (x.low + y.low) + (@w.low + partial.low) + total.low)
 }
+
+// Returns the sum in plain floats, which is enough to tell its sign wherever `dot` trusts it.
+inline fn Row.estimate(self, at: Point) -> F64 { @x.high * at.x + @y.high * at.y + @w.high }
 
 inline fn Wide.times(self, factor: F64) -> Wide {
   high = @high * factor

@@ -64,3 +64,43 @@ test "answers stay right at every scale" (seed: u32) {
     _ = check_answer(matrix, quick, random_point(edit rng, from))
   }
 }
+
+// Returns 0 now and then, and otherwise a number that has more bits than two floats hold.
+fn random_entry(edit rng: random.Rng, spread: Int) -> Integer {
+  if rng.chance(0.2) { return Integer.from_int(0) }
+  Integer.from_int(rng.between(-1_000_000, 1_000_000)).pow(7).shl(rng.below(spread))
+}
+
+fn random_row(edit rng: random.Rng, spread: Int) -> Vector {
+  entries = List.filled_by(3, _ => random_entry(edit rng, spread))
+  Vector { x: entries[0], y: entries[1], w: entries[2] }
+}
+
+// Any two of the horizon's terms may be the ones that cancel, and an entry may underflow.
+test "the floats around any horizon are never put on its wrong side" (seed: u32) {
+  var rng = random.new(seed)
+  for spread in [1, 60, 400, 1400] {
+    rows = List.filled_by(3, _ => random_row(edit rng, spread))
+    matrix = Matrix { x: rows[0], y: rows[1], w: rows[2] }
+    quick = QuickMatrix.of(matrix)
+    for direction in [point(1, 0), point(0, 1)] {
+      start = random_point(edit rng, F64.ldexp(1, rng.between(-spread, min(spread, 1000))))
+      crossing = matrix.w.cross(Vector.of_point(start).cross(Vector.of_direction(direction)))
+      on_horizon = (if crossing.w.negative {
+        crossing.negated()
+      } else {
+        crossing
+      }).to_point() catch _ {
+        none
+      }
+
+      at = on_horizon else start
+      for bits in 0..=54 by 3 {
+        for step in [direction, -direction] {
+          nudged = at + at * step * F64.ldexp(1, -bits)
+          if nudged.is_finite() { _ = check_answer(matrix, quick, nudged) }
+        }
+      }
+    }
+  }
+}
