@@ -1,13 +1,39 @@
 // Cuts segments and polygons along lines, exactly. Every vertex here is a point, with a positive
 // weight.
 import big { Integer }
+import ./algebra { Triple, add, dot, scale }
 import ./exact { Vector }
+
+spec fn is_inside(vertex: Vector, line: Vector) -> Bool {
+  vertex.w.value() > 0 and dot(line.value(), vertex.value()) >= 0
+}
+
+spec fn are_inside(vertices: [Vector], line: Vector) -> Bool {
+  every vertex in vertices { is_inside(vertex, line) }
+}
+
+spec fn all_inside(pieces: [List<Vector>], line: Vector) -> Bool {
+  every piece in pieces { are_inside(piece, line) }
+}
+
+spec fn are_points(vertices: [Vector]) -> Bool {
+  every vertex in vertices { vertex.w.value() > 0 }
+}
 
 // Returns the ends of the part of a segment that isn't outside any line.
 pub fn segment(take start: Vector, take end: Vector, lines: [Vector]) -> (Vector, Vector)? {
+  proved require start.w.value() > 0, end.w.value() > 0
+
+  claim if result is some((from, to)) {
+    every line in lines { is_inside(from, line) and is_inside(to, line) }
+  }
+
   var from = start, to = end
-  for line in lines {
-    match (line.dot(from).negative, line.dot(to).negative) {
+  for index, line in lines {
+    invariant from.w.value() > 0 and to.w.value() > 0
+    invariant every done in lines[..index] { is_inside(from, done) and is_inside(to, done) }
+
+    match (line.dot(from).sign() < 0, line.dot(to).sign() < 0) {
       (true, true) => return none
       (true, false) => from = crossing(to, from, line)
       (false, true) => to = crossing(from, to, line)
@@ -20,10 +46,23 @@ pub fn segment(take start: Vector, take end: Vector, lines: [Vector]) -> (Vector
 
 // Returns the pieces of a polygon that are on the inside of every line.
 pub fn polygon(take vertices: List<Vector>, lines: [Vector]) -> List<List<Vector>> {
+  proved require are_points(vertices)
+
+  claim every line in lines { all_inside(result, line) }
+
   var pieces: List<List<Vector>> = [vertices]
-  for line in lines {
+  for index, line in lines {
+    invariant every piece in pieces { are_points(piece) }
+    invariant every done in lines[..index] { all_inside(pieces, done) }
+
     var kept = List<List<Vector>>()
-    for piece in take pieces { kept.append(cut(piece, line)) }
+    for piece in take pieces {
+      invariant all_inside(kept, line)
+      invariant every done in lines[..index] { all_inside(kept, done) }
+
+      kept.append(cut(piece, line))
+    }
+
     pieces = kept
   }
 
@@ -31,6 +70,13 @@ pub fn polygon(take vertices: List<Vector>, lines: [Vector]) -> List<List<Vector
 }
 
 fn cut(take vertices: List<Vector>, line: Vector) -> List<List<Vector>> {
+  proved require are_points(vertices)
+
+  claim all_inside(result, line)
+  claim every other: Vector {
+    if are_inside(old vertices, other) { all_inside(result, other) }
+  }
+
   sides = vertices.map(vertex => line.dot(vertex).sign())
   outside = sides.find(-1) else return [vertices]
 
@@ -38,6 +84,11 @@ fn cut(take vertices: List<Vector>, line: Vector) -> List<List<Vector>> {
   // A vertex on the line counts as outside, so that pieces which only touch there come apart.
   var runs = List<List<Vector>>(), run = List<Vector>()
   for step in 0..vertices.size {
+    invariant all_inside(runs, line) and are_inside(run, line)
+    invariant every other: Vector {
+      if are_inside(vertices, other) { all_inside(runs, other) and are_inside(run, other) }
+    }
+
     (from, to) = ((outside + step) % vertices.size, (outside + step + 1) % vertices.size)
     if sides[to] > 0 {
       if sides[from] <= 0 { run.push(crossing(vertices[to], vertices[from], line)) }
@@ -53,7 +104,25 @@ fn cut(take vertices: List<Vector>, line: Vector) -> List<List<Vector>> {
 
 // Returns where an edge meets a line. One of its ends may be on the line, but not both.
 fn crossing(inside: Vector, outside: Vector, line: Vector) -> Vector {
+  spec inner = dot(line.value(), inside.value())
+  spec outer = dot(line.value(), outside.value())
+
+  proved require inside.w.value() > 0, outside.w.value() > 0, outer <= 0 <= inner, outer < inner
+
+  claim result.w.value() > 0 and dot(line.value(), result.value()) == 0
+  claim every other: Vector {
+    if is_inside(inside, other) and is_inside(outside, other) { is_inside(result, other) }
+  } by {
+    dot_is_linear(other.value(), inside.value(), -outer, outside.value(), inner)
+  }
+
+  proof dot_is_linear(line.value(), inside.value(), -outer, outside.value(), inner)
   inside.scale(line.dot(outside).neg()).add(outside.scale(line.dot(inside)))
+}
+
+proof fn dot_is_linear(line: Triple, a: Triple, a_share: Int, b: Triple, b_share: Int) {
+  claim dot(line, add(scale(a, a_share), scale(b, b_share)))
+    == dot(line, a) * a_share + dot(line, b) * b_share
 }
 
 // Closes the runs into polygons. Along the line, an outline's exits and entries alternate, so the
@@ -61,6 +130,9 @@ fn crossing(inside: Vector, outside: Vector, line: Vector) -> Vector {
 // keeps the number of times that it winds around each point.
 fn join(take runs: List<List<Vector>>, line: Vector) -> List<List<Vector>> {
   claim terminates
+  claim every other: Vector {
+    if all_inside(old runs, other) { all_inside(result, other) }
+  }
 
   entries = order_along(line, runs.map(run => run[0]))
   exits = order_along(line, runs.map(run => run[run.size - 1]))
@@ -69,9 +141,16 @@ fn join(take runs: List<List<Vector>>, line: Vector) -> List<List<Vector>> {
 
   var pieces = List<List<Vector>>()
   for first in 0..runs.size {
+    invariant every other: Vector {
+      if all_inside(old runs, other) { all_inside(runs, other) and all_inside(pieces, other) }
+    }
+
     var piece = List<Vector>(), at = first
     while not runs[at].is_empty() {
       decreases runs.count(run => not run.is_empty())
+      invariant every other: Vector {
+        if all_inside(old runs, other) { all_inside(runs, other) and are_inside(piece, other) }
+      }
 
       piece.append(replace(edit runs[at], []))
       at = next[at]
