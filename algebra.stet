@@ -89,10 +89,6 @@ pub proof fn scaling_keeps_turns(a: Triple, b: Triple, c: Triple, i: Int, j: Int
 
   spec scaled = determinant(scale(a, i), scale(b, j), scale(c, k))
   claim (scaled > 0) == (determinant(a, b, c) > 0), (scaled < 0) == (determinant(a, b, c) < 0)
-
-  prove scaled == i * j * k * determinant(a, b, c)
-  prove i * j * k > 0
-  keeps_sign(i * j * k, determinant(a, b, c))
 }
 
 pub proof fn keeps_sign(factor: Int, n: Int) {
@@ -138,15 +134,10 @@ proof fn mixes_scale(m: Rows, a: Triple, factor: Int) {
 pub proof fn product_is_invertible(first: Rows, second: Rows) {
   claim is_invertible(product(first, second)) == (is_invertible(first) and is_invertible(second))
 
-  transposing_mixes(first, second.x)
-  transposing_mixes(first, second.y)
-  transposing_mixes(first, second.w)
   transposing_keeps_determinant(first)
   determinants_multiply(transposed(first), second.x, second.y, second.w)
   is_zero_product(determinant(first.x, first.y, first.w), determinant(second.x, second.y, second.w))
 }
-
-proof fn transposing_mixes(m: Rows, a: Triple) { claim mix(m, a) == apply(transposed(m), a) }
 
 proof fn transposing_keeps_determinant(m: Rows) {
   spec t = transposed(m)

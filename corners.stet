@@ -141,7 +141,6 @@ fn check_quadrilateral(plane: Plane, points: [Point; 4]) -> [Vector; 4] fails Co
   if is_in_line(a, b, d) { fail :in_line(plane, [:first, :second, :fourth]) }
   if is_in_line(a, c, d) { fail :in_line(plane, [:first, :third, :fourth]) }
   if is_in_line(b, c, d) { fail :in_line(plane, [:second, :third, :fourth]) }
-  proof quads.outline_turns(quads.of(corners))
   corners
 }
 

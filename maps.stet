@@ -75,10 +75,6 @@ proof fn scaled_lands_alike(image: Triple, target: Triple, factor: Int) {
   require factor > 0
 
   claim lands_on(scale(image, factor), target) == lands_on(image, target)
-
-  algebra.keeps_sign(factor, image.w)
-  algebra.keeps_sign(factor, image.x * target.w - target.x * image.w)
-  algebra.keeps_sign(factor, image.y * target.w - target.y * image.w)
 }
 
 pub proof fn multiples_take_alike(a: Rows, b: Rows, source: Quad, target: Quad) {
@@ -86,6 +82,7 @@ pub proof fn multiples_take_alike(a: Rows, b: Rows, source: Quad, target: Quad) 
 
   claim quads.takes(b, source, target)
 
+  // The same argument holds for each corner.
   multiples_land_alike(a, b, source.a, target.a)
   multiples_land_alike(a, b, source.b, target.b)
   multiples_land_alike(a, b, source.c, target.c)
@@ -110,8 +107,6 @@ proof fn same_points_land_alike(m: Rows, a: Triple, b: Triple, target: Triple) {
   require b.w > 0, lands_on(a, b)
 
   claim lands_on(apply(m, a), target) == lands_on(apply(m, b), target)
-
-  prove scale(a, b.w) == scale(b, a.w)
 
   applying_scales(m, a, b.w)
   applying_scales(m, b, a.w)

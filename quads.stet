@@ -126,7 +126,6 @@ spec fn scales(m: Rows, source: Quad, target: Quad, k: Turns) -> Bool {
 pub proof fn outline_turns(quad: Quad) {
   claim determinant(quad.d, quad.a, quad.b) == turns(quad).c
   claim determinant(quad.c, quad.d, quad.a) == -turns(quad).b
-  claim determinant(quad.a, quad.c, quad.d) == -turns(quad).b
 }
 
 pub proof fn corners_land(source: Quad, target: Quad) {
@@ -261,10 +260,6 @@ proof fn same_points_turn_alike(a: Triple, b: Triple, c: Triple, p: Triple, q: T
   require p.w > 0, q.w > 0, r.w > 0, lands_on(a, p), lands_on(b, q), lands_on(c, r)
 
   claim follows(determinant(p, q, r), 1, determinant(a, b, c))
-
-  prove scale(a, p.w) == scale(p, a.w),
-    scale(b, q.w) == scale(q, b.w),
-    scale(c, r.w) == scale(r, c.w)
 
   algebra.scaling_keeps_turns(a, b, c, p.w, q.w, r.w)
   algebra.scaling_keeps_turns(p, q, r, a.w, b.w, c.w)

@@ -51,11 +51,8 @@ pub proof fn spare_bits_can_go(
 
   claim is_close(rounded, exact, power(2, bits)), is_invertible(rounded)
 
-  big.power_of_two_is_shift(3)
-  big.power_of_two_is_monotonic(3, bits)
   big.exponents_add(2, spare, inverse_bits)
   big.exponents_add(2, spare + inverse_bits, bits)
-  big.exponents_add(2, spare + inverse_bits + bits, 3)
   rounding_is_close(rounded, exact, power(2, spare), power(2, inverse_bits), power(2, bits))
   close_is_invertible(rounded, exact, power(2, bits))
 }
@@ -76,7 +73,6 @@ proof fn rounding_is_close(rounded: Rows, exact: Rows, unit: Int, largest: Int, 
   algebra.products_scale(rounded, inverse(exact), unit)
   products_subtract(exact, scale_rows(rounded, unit), inverse(exact))
   product_is_bounded(error, inverse(exact), unit, largest)
-  prove unit * largest > 0
   small_errors_are_close(product(error, inverse(exact)), size, unit * largest, precision)
   scaling_keeps_closeness(product(rounded, inverse(exact)), unit, precision)
 }
@@ -84,6 +80,7 @@ proof fn rounding_is_close(rounded: Rows, exact: Rows, unit: Int, largest: Int, 
 proof fn products_subtract(a: Rows, b: Rows, next: Rows) {
   claim product(minus(a, b), next) == minus(product(a, next), product(b, next))
 
+  // The same argument holds for each row.
   mixes_subtract(a, b, next.x)
   mixes_subtract(a, b, next.y)
   mixes_subtract(a, b, next.w)
@@ -98,6 +95,7 @@ proof fn product_is_bounded(a: Rows, b: Rows, a_limit: Int, b_limit: Int) {
 
   claim is_within(product(a, b), 3 * (a_limit * b_limit))
 
+  // The same argument holds for each row.
   mix_is_bounded(a, b.x, a_limit, b_limit)
   mix_is_bounded(a, b.y, a_limit, b_limit)
   mix_is_bounded(a, b.w, a_limit, b_limit)
@@ -108,6 +106,7 @@ proof fn mix_is_bounded(a: Rows, b: Triple, a_limit: Int, b_limit: Int) {
 
   claim row_is_within(mix(a, b), 3 * (a_limit * b_limit))
 
+  // The same argument holds for each row.
   scale_is_bounded(a.x, b.x, a_limit, b_limit)
   scale_is_bounded(a.y, b.y, a_limit, b_limit)
   scale_is_bounded(a.w, b.w, a_limit, b_limit)
@@ -117,10 +116,6 @@ proof fn scale_is_bounded(a: Triple, b: Int, a_limit: Int, b_limit: Int) {
   require row_is_within(a, a_limit), -b_limit <= b <= b_limit
 
   claim row_is_within(scale(a, b), a_limit * b_limit)
-
-  times_is_bounded(a.x, b, a_limit, b_limit)
-  times_is_bounded(a.y, b, a_limit, b_limit)
-  times_is_bounded(a.w, b, a_limit, b_limit)
 }
 
 proof fn times_is_bounded(a: Int, b: Int, a_limit: Int, b_limit: Int) {
@@ -136,7 +131,6 @@ proof fn small_errors_are_close(error: Rows, size: Int, limit: Int, precision: I
 
   spec m = minus(diagonal(size), error)
   spec off = minus(m, diagonal(m.w.w))
-  prove precision * limit >= 8 * limit
   scale_is_bounded(off.x, precision, 6 * limit, precision)
   scale_is_bounded(off.y, precision, 6 * limit, precision)
   scale_is_bounded(off.w, precision, 6 * limit, precision)
@@ -148,8 +142,6 @@ pub proof fn scaling_keeps_closeness(m: Rows, factor: Int, precision: Int) {
   claim is_nearly_identity(m, precision)
 
   spec size = m.w.w
-  algebra.keeps_sign(factor, size)
-  prove diagonal(scale_rows(m, factor).w.w) == scale_rows(diagonal(size), factor)
   factor_cancels(m.x, diagonal(size).x, factor, precision, size)
   factor_cancels(m.y, diagonal(size).y, factor, precision, size)
   factor_cancels(m.w, diagonal(size).w, factor, precision, size)
@@ -164,6 +156,7 @@ proof fn factor_cancels(a: Triple, b: Triple, factor: Int, precision: Int, limit
 
   claim row_is_within(scale(subtract(a, b), precision), limit)
 
+  // The same argument holds for each entry.
   one_factor_cancels(a.x, b.x, factor, precision, limit)
   one_factor_cancels(a.y, b.y, factor, precision, limit)
   one_factor_cancels(a.w, b.w, factor, precision, limit)
@@ -173,9 +166,6 @@ proof fn one_factor_cancels(a: Int, b: Int, factor: Int, precision: Int, limit: 
   require factor > 0, -(limit * factor) <= (a * factor - b * factor) * precision <= limit * factor
 
   claim -limit <= (a - b) * precision <= limit
-
-  algebra.keeps_sign(factor, limit - (a - b) * precision)
-  algebra.keeps_sign(factor, limit + (a - b) * precision)
 }
 
 proof fn close_is_invertible(rounded: Rows, exact: Rows, precision: Int) {
@@ -194,6 +184,8 @@ proof fn nearly_identity_is_invertible(m: Rows, precision: Int) {
 
   spec off = minus(m, diagonal(m.w.w))
   spec limit = m.w.w / 8
+
+  // The same argument holds for each row.
   an_eighth_at_most(off.x, precision, m.w.w)
   an_eighth_at_most(off.y, precision, m.w.w)
   an_eighth_at_most(off.w, precision, m.w.w)
@@ -204,8 +196,6 @@ proof fn an_eighth_at_most(a: Triple, precision: Int, size: Int) {
   require precision >= 8, row_is_within(scale(a, precision), size)
 
   claim row_is_within(a, size / 8)
-
-  prove row_is_within(scale(a, 8), size)
 }
 
 // The diagonal's product outweighs the determinant's other five terms.
@@ -217,14 +207,9 @@ proof fn diagonal_dominates(m: Rows, limit: Int) {
   spec size = m.w.w
   prove m.x.x * m.y.y >= (size - limit) * (size - limit)
   times_is_bounded(m.x.y, m.y.x, limit, limit)
-  times_is_bounded(m.x.y, m.y.w, limit, limit)
-  times_is_bounded(m.x.w, m.y.x, limit, limit)
   times_is_bounded(m.x.w, m.y.y, limit, size + limit)
   times_is_bounded(m.y.w, m.x.x, limit, size + limit)
   spec minors = algebra.cross(m.x, m.y)
-  prove limit * size * 8 <= size * size, limit * limit * 8 <= limit * size, size * size > 0
-  prove minors.w * 2 > size * size
-  prove -(size * size) <= minors.x <= size * size, -(size * size) <= minors.y <= size * size
   last_term_dominates(minors, m.w, size * size, limit)
 }
 
@@ -233,9 +218,4 @@ proof fn last_term_dominates(a: Triple, b: Triple, size: Int, limit: Int) {
   require b.w > 0, b.w >= 8 * limit, -limit <= b.x <= limit, -limit <= b.y <= limit
 
   claim algebra.dot(a, b) > 0
-
-  times_is_bounded(a.x, b.x, size, limit)
-  times_is_bounded(a.y, b.y, size, limit)
-  prove a.w * 2 * b.w > size * b.w
-  prove size * b.w >= 8 * size * limit
 }

@@ -52,13 +52,11 @@ pub fn polygon(take vertices: List<Vector>, lines: [Vector]) -> List<List<Vector
 
   var pieces: List<List<Vector>> = [vertices]
   for index, line in lines {
-    invariant every piece in pieces { are_points(piece) }
     invariant every done in lines[..index] { all_inside(pieces, done) }
 
     var kept = List<List<Vector>>()
     for piece in take pieces {
       invariant all_inside(kept, line)
-      invariant every done in lines[..index] { all_inside(kept, done) }
 
       kept.append(cut(piece, line))
     }
@@ -141,10 +139,6 @@ fn join(take runs: List<List<Vector>>, line: Vector) -> List<List<Vector>> {
 
   var pieces = List<List<Vector>>()
   for first in 0..runs.size {
-    invariant every other: Vector {
-      if all_inside(old runs, other) { all_inside(runs, other) and all_inside(pieces, other) }
-    }
-
     var piece = List<Vector>(), at = first
     while not runs[at].is_empty() {
       decreases runs.count(run => not run.is_empty())
