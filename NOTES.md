@@ -7,6 +7,9 @@
   with one horizon of its own, so A to B and then B to C is the same map as A to C. Two photos of a
   floor then match up in the sky too, though the sky has no place on the floor. A caller who wants
   the floor's horizon to count maps in two steps.
+- **Is the horizon of a rounded chain exact enough?** It's taken to be. It's off by about 2^-4096,
+  so a point on the unrounded chain's horizon could get a position if later steps shrank the plane
+  some 1e900 times. Never rounding would rule that out, but each step of a chain would be slower.
 - **Is a dented or crossed quadrilateral a fold?** Only if the other one isn't dented or crossed in
   the same way. So both sets of corners may be listed in reading order, and a mirror image is fine.
 
@@ -30,9 +33,12 @@
 - In a composed map that has been rounded, a point or a direction that matches the horizon for about
   3,072 bits, and whose image no float holds, counts as on it. So a chain that's undone step by step
   has no horizon, though it needn't be `==` to the identity.
+- If the origin is on the horizon, `matrix()` is scaled so that the larger of the bottom row's other
+  entries is 1 or -1.
+- A magnification's `least` is never above its `most`.
 - `map_polygon` also trims a polygon whose image is too large for a float.
 - Trimming may start a piece at any vertex, and keeps the outline's direction. It merges repeated
-  neighbors, and drops a piece that's left with fewer than three vertices.
+  neighbors, counting the last and the first, and drops a piece that's left with fewer than three.
 - A polygon may cross itself. Together, its pieces wind around each spot as often as it did.
 - A window's corners may come in either order. One with no area is refused, and so is a direction of
   (0, 0).

@@ -54,31 +54,55 @@ float fails with a `NumberError`.
 
 ## Accuracy and speed
 A map is held exactly, in big integers, so there's no tolerance to choose. Corners land exactly on
-their matches, and every mapped position is one of the two floats next to the true one. Only a long
-chain of composed maps is rounded, to 4,096 bits.
+their matches, and every mapped position is one of the two floats next to the true one. The
+exception is a composed map whose entries pass 4,096 bits, which is rounded to about that many. That
+takes a long chain, or coordinates that differ in size by hundreds of powers of ten.
 
 Most points are mapped in floats, in about 10 ns each. Trimming takes about 10 µs a vertex, and
 building and composing a map about 0.3 ms. bench/main.stet measures these.
 
 ## What's proved
-These are proved of the exact integer arithmetic:
-- Corners that are accepted have no three in a line, and the matrix that's built from them takes
-  each one to its match, in front of the horizon.
-- A matrix keeps three points of a line in a line. Its inverse, if it has one, takes every point
-  back, and the product of two matrices takes a point where the two steps would.
-- An exact image is turned down as beyond the horizon exactly when it's on or beyond it.
+Every proof is about the exact integers that a float is converted to. The conversions themselves, in
+and out, are only tested. The proofs cover calls that return, and assume the claims of `big` and
+std.
 
-These are proved of the calls themselves:
-- If `map_point` gives every vertex a position, `map_polygon` returns just those positions, with the
-  same count and order. So does `map_polygon_within`, if they're all in the window. No other polygon
-  is called `:whole`.
+- **Corners.** `between` accepts corners exactly when they're finite, no three are within about
+  2^-50 of their size of a line, and they don't fold. Its map takes each corner to its match, in
+  front of the horizon. A refusal names corners that have that fault, and a fold is only refused if
+  no map could match the corners.
+- **Lines.** Every map keeps three points of a line in a line.
+- **The inverse.** Every map has one, even after rounding. If a map takes one point to another,
+  `inverse()` takes it back.
+- **Composing.** If the product's entries fit in 4,096 bits, `then` takes a point where the two
+  steps would. Otherwise its matrix, followed by the product's inverse, is the identity to one part
+  in 2^4092. That bound is for one call, and errors can grow along a chain.
+- **The horizon, in exact arithmetic.** `magnification`, and `map_point` when it doesn't take its
+  float shortcut, never answer for a point on or beyond the map's horizon. They never return none
+  for one in front of it, unless the map was rounded.
+- **The horizon, in the shortcut.** It uses floats that were made from the same map, and only picks
+  a side if their sum is on that side by a billionth of its terms. *The proof stops there.* That
+  this margin covers the rounding, which is a million times smaller, is argued in quick.stet and
+  tested.
+- **Whole polygons.** If `map_point` gives every vertex a position, `map_polygon` returns just those
+  positions, with the same count and order. So does `map_polygon_within`, if they're all in the
+  window. No other polygon is called `:whole`.
+- **Cutting.** Each vertex that's left after a polygon or a segment is cut is inside every line that
+  it was cut along. That those lines are the window's edges, and that nothing is lost, is only
+  tested.
+
+## What's checked on every call
+These panic if they're false:
+- The common factor that's divided out of a matrix does divide every entry. The proofs about
+  corners, the inverse and composing rest on this check, since `big` doesn't prove its `gcd`.
+- Each trimmed vertex is in front of the horizon.
 
 ## What's only tested
-- That good corners are accepted, and which corners a refusal names. Refusals and mapped points are
-  compared with an independent model.
-- The steps between the proved arithmetic and the caller: converting to and from floats, dividing
-  out a matrix's common factor, rounding a long chain, and the float shortcut in `map_point`,
-  including its test for the horizon.
-- Trimming: that the pieces stay in the window, and cover what the polygon did. That each trimmed
-  vertex is in front of the horizon is also checked on every call.
-- Segments, lines, vanishing points, the horizon's line, magnification and `matrix()`.
+- Converting to and from floats, the accuracy of the shortcut's positions, and that no answer is a
+  NaN or an infinity. Refusals and mapped points are compared with an independent model.
+- Which fault is reported, if corners have several.
+- That a chain stays short, and that a rounded one answers every call as the exact one would, on its
+  horizon too.
+- Trimming: that the pieces stay in the window, cover what the polygon did, come apart where they
+  should, and repeat no neighboring vertex.
+- Segments, lines, vanishing points, the horizon's line, magnification's numbers and `matrix()`.
+- That no call panics.
