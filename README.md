@@ -62,9 +62,9 @@ Most points are mapped in floats, in about 10 ns each. Trimming takes about 10 Â
 building and composing a map about 0.3 ms. bench/main.stet measures these.
 
 ## What's proved
-Every proof is about the exact integers that a float is converted to. The conversions themselves, in
-and out, are only tested. The proofs cover calls that return, and assume the claims of `big` and
-std.
+Apart from those about the shortcut and whole polygons, the proofs are about the exact integers that
+floats are converted to. The conversions themselves, in and out, are only tested. The proofs cover
+calls that return, and assume the claims of `big` and std.
 
 - **Corners.** `between` accepts corners exactly when they're finite, no three are within about
   2^-50 of their size of a line, and they don't fold. Its map takes each corner to its match, in

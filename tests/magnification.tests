@@ -36,6 +36,7 @@ test "magnification grows toward the horizon, and ends there" {
 }
 
 test "it matches what happens to a tiny circle" (seed: u32) {
+  set_time_limit(120s)  // Each spoke is also checked against `map_point`'s tested claim.
   var rng = random.new(seed)
   source = random_corners(edit rng)
   map = Homography.between(source, random_corners(edit rng))
