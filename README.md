@@ -106,3 +106,6 @@ These panic if they're false:
   should, and repeat no neighboring vertex.
 - Segments, lines, vanishing points, the horizon's line, magnification's numbers and `matrix()`.
 - That no call panics.
+
+`stet prove` on a program that imports the package proves some of these claims again, which takes
+about 20 seconds the first time. test/imported.sh tests that it can.

@@ -1,7 +1,7 @@
 // Decides whether two sets of four corners can be matched, and names the corners at fault if not.
 import big
 import ./algebra
-import ./exact { Vector, turn }
+import ./exact { Vector, sign_of, turn }
 import ./quads
 import ./shapes { NumberError, Point }
 
@@ -77,9 +77,11 @@ pub fn check(source: [Point; 4], target: [Point; 4]) -> ([Vector; 4], [Vector; 4
   (from, to)
 }
 
-// The caller's corners, as claims refer to them.
 pub fn vectors(points: [Point; 4]) -> [Vector; 4] fails NumberError {
   claim succeeds == are_finite(points)
+  claim if succeeds {
+    every index in 0..4 { identical(result[index], Vector.of_point(points[index])) }
+  }
 
   [a, b, c, d] = points
   [Vector.of_point(a), Vector.of_point(b), Vector.of_point(c), Vector.of_point(d)]
@@ -114,12 +116,10 @@ fn check_quadrilateral(plane: Plane, points: [Point; 4]) -> [Vector; 4] fails Co
   }
 
   claim if succeeds { are_finite(points) }
-  claim if vectors(points) returns corners {
-    if quads.is_spread(quads.of(corners)) {
-      succeeds and result == corners
-    } else {
-      fails :in_line(_, named) and names_a_line(named, corners)
-    }
+  claim if succeeds and vectors(points) returns corners { identical(result, corners) }
+  claim if vectors(points) returns corners { succeeds == quads.is_spread(quads.of(corners)) }
+  claim if fails :in_line(_, named) and vectors(points) returns corners {
+    names_a_line(named, corners)
   }
 
   claim if fails :not_finite(named, corner) {
@@ -129,23 +129,18 @@ fn check_quadrilateral(plane: Plane, points: [Point; 4]) -> [Vector; 4] fails Co
   claim if fails :in_line(named, _) { named == plane }
   claim never fails :folded(_)
 
-  corners = [
-    exact_corner(plane, :first, points),
-    exact_corner(plane, :second, points),
-    exact_corner(plane, :third, points),
-    exact_corner(plane, :fourth, points),
-  ]
+  if points.find_where(at => not at.is_finite()) is some(index) {
+    fail :not_finite(plane, Corner.all[index])
+  }
 
+  corners = vectors(points) catch _ { panic("every corner is finite") }
   [a, b, c, d] = corners
   if is_in_line(a, b, c) { fail :in_line(plane, [:first, :second, :third]) }
   if is_in_line(a, b, d) { fail :in_line(plane, [:first, :second, :fourth]) }
   if is_in_line(a, c, d) { fail :in_line(plane, [:first, :third, :fourth]) }
   if is_in_line(b, c, d) { fail :in_line(plane, [:second, :third, :fourth]) }
+  proof quads.spread_corners_turn(quads.of(corners))  // This only shortens the search.
   corners
-}
-
-fn exact_corner(plane: Plane, corner: Corner, points: [Point; 4]) -> Vector fails CornerError {
-  Vector.of_point(points[Int(corner)]) catch _ { fail :not_finite(plane, corner) }
 }
 
 fn is_in_line(a: Vector, b: Vector, c: Vector) -> Bool {
@@ -178,7 +173,7 @@ fn left_turns(corners: [Vector; 4]) -> [Bool; 4] {
   [turns_left(d, a, b), turns_left(a, b, c), turns_left(b, c, d), turns_left(c, d, a)]
 }
 
-fn turns_left(a: Vector, b: Vector, c: Vector) -> Bool { turn(a, b, c).sign() > 0 }
+fn turns_left(a: Vector, b: Vector, c: Vector) -> Bool { sign_of(turn(a, b, c)) > 0 }
 
 // A map keeps the direction of every turn on one side of its horizon, or as a mirror reverses every
 // one. So if only some are reversed, the horizon runs between the corners. This returns the odd one

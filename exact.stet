@@ -46,7 +46,7 @@ fn split_float(number: F64) -> (Int, Int) {
 pub fn Vector.to_point(self) -> Point? fails NumberError {
   claim (succeeds and result is none) == (@w.value() <= 0)
 
-  if @w.sign() <= 0 { return none }
+  if sign_of(@w) <= 0 { return none }
   Point { x: quotient(@x, @w), y: quotient(@y, @w) }
 }
 
@@ -72,6 +72,13 @@ pub fn quotient(numerator: Integer, denominator: Integer) -> F64 fails NumberErr
   require not denominator.is_zero()
 
   numerator.divide_to_float(denominator) else fail :too_large
+}
+
+// `Integer.sign` has no claim, and a proof that uses it has to search through the number's digits.
+pub fn sign_of(number: Integer) -> Int {
+  claim result == number.value().sign()
+
+  if number.is_zero() { 0 } else if number.negative { -1 } else { 1 }
 }
 
 // Returns whichever of x and y is larger in size, without its sign.

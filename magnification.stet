@@ -13,7 +13,7 @@ pub fn Homography.magnification(self, at: Point) -> Magnification? fails NumberE
 
   source = Vector.of_point(at)
   image = @image(source)
-  if image.w.sign() <= 0 { return none }
+  if sign_of(image.w) <= 0 { return none }
 
   most = largest_stretch(@gradient(@exact.x, source), @gradient(@exact.y, source))
   if not most.is_finite() { fail :too_large }

@@ -2,7 +2,7 @@
 // sign matters, since that says which side of the horizon is in front.
 import big { Integer, power }
 import ./algebra { Rows }
-import ./exact { Vector, turn }
+import ./exact { Vector, sign_of, turn }
 import ./maps
 import ./quads
 import ./rounding
@@ -101,7 +101,7 @@ fn Matrix.transposed(self) -> Matrix {
 fn Matrix.times_sign(self, number: Integer) -> Matrix {
   claim result.value() == algebra.scale_rows(@value(), algebra.sign(number.value()))
 
-  if number.sign() < 0 {
+  if sign_of(number) < 0 {
     Matrix { x: @x.negated(), y: @y.negated(), w: @w.negated() }
   } else {
     self

@@ -13,7 +13,7 @@ part lines, magnification, polygons
 import big { Integer }
 import ./algebra { is_invertible }
 import ./corners
-import ./exact { Vector, quotient }
+import ./exact { Vector, quotient, sign_of }
 import ./maps
 import ./matrix { Matrix }
 import ./quads

@@ -107,7 +107,7 @@ fn Homography.trim_polygon(self, polygon: [Point], window: Window) -> PolygonIma
     fails NumberError {
   claim if succeeds { result is not :whole(_) }
 
-  cut = trim.polygon(polygon.map(vertex => Vector.of_point(vertex)), @source_edges(window))
+  cut = trim.polygon(exact_vertices(polygon), @source_edges(window))
   var pieces = List<List<Point>>()
   for piece in cut {
     // A cut through a vertex repeats it, and rounding can merge neighbors or collapse a sliver.
@@ -118,6 +118,14 @@ fn Homography.trim_polygon(self, polygon: [Point], window: Window) -> PolygonIma
   }
 
   if pieces.is_empty() { :hidden } else { :trimmed(pieces) }
+}
+
+fn exact_vertices(polygon: [Point]) -> List<Vector> fails NumberError {
+  claim if succeeds {
+    every vertex in result { vertex.w.value() > 0 }
+  }
+
+  polygon.map(vertex => Vector.of_point(vertex))
 }
 
 // Returns the window's edges as lines in the source. Whatever is inside all four is in front of the

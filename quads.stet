@@ -52,6 +52,8 @@ pub spec fn sway(corner: Triple, next: Triple, last: Triple) -> Int {
 }
 
 pub spec fn is_nearly_in_line(a: Triple, b: Triple, c: Triple) -> Bool {
+  opaque
+
   determinant(a, b, c).abs() * (1 << 50) <= sway(a, b, c) + sway(b, c, a) + sway(c, a, b)
 }
 
@@ -126,6 +128,12 @@ spec fn scales(m: Rows, source: Quad, target: Quad, k: Turns) -> Bool {
 pub proof fn outline_turns(quad: Quad) {
   claim determinant(quad.d, quad.a, quad.b) == turns(quad).c
   claim determinant(quad.c, quad.d, quad.a) == -turns(quad).b
+}
+
+pub proof fn spread_corners_turn(quad: Quad) {
+  require is_spread(quad)
+
+  claim all_turn(turns(quad))
 }
 
 pub proof fn corners_land(source: Quad, target: Quad) {

@@ -1,11 +1,17 @@
 // Cuts segments and polygons along lines, exactly. Every vertex here is a point, with a positive
 // weight.
 import big { Integer }
-import ./algebra { Triple, add, dot, scale }
-import ./exact { Vector }
+import ./algebra { add, dot, scale }
+import ./exact { Vector, sign_of }
+
+spec fn depth(vertex: Vector, line: Vector) -> Int {
+  opaque
+
+  dot(line.value(), vertex.value())
+}
 
 spec fn is_inside(vertex: Vector, line: Vector) -> Bool {
-  vertex.w.value() > 0 and dot(line.value(), vertex.value()) >= 0
+  vertex.w.value() > 0 and depth(vertex, line) >= 0
 }
 
 spec fn are_inside(vertices: [Vector], line: Vector) -> Bool {
@@ -33,15 +39,39 @@ pub fn segment(take start: Vector, take end: Vector, lines: [Vector]) -> (Vector
     invariant from.w.value() > 0 and to.w.value() > 0
     invariant every done in lines[..index] { is_inside(from, done) and is_inside(to, done) }
 
-    match (line.dot(from).sign() < 0, line.dot(to).sign() < 0) {
-      (true, true) => return none
-      (true, false) => from = crossing(to, from, line)
-      (false, true) => to = crossing(from, to, line)
-      (false, false) => {}
-    }
+    (from, to) = try cut_segment(from, to, line)
   }
 
   (from, to)
+}
+
+fn cut_segment(take from: Vector, take to: Vector, line: Vector) -> (Vector, Vector)? {
+  proved require from.w.value() > 0, to.w.value() > 0
+
+  claim (result is none) == (not is_inside(old from, line) and not is_inside(old to, line))
+  claim if result is some((start, end)) { is_inside(start, line) and is_inside(end, line) }
+  claim if result is some((start, end)) {
+    every other: Vector {
+      if is_inside(old from, other) and is_inside(old to, other) {
+        is_inside(start, other) and is_inside(end, other)
+      }
+    }
+  }
+
+  match (side(from, line) < 0, side(to, line) < 0) {
+    (true, true) => none
+    (true, false) => (crossing(to, from, line), to)
+    (false, true) => (from, crossing(from, to, line))
+    (false, false) => (from, to)
+  }
+}
+
+// Returns 1 for a point that's inside a line, -1 for one that's outside, and 0 for one that's on
+// it.
+fn side(vertex: Vector, line: Vector) -> Int {
+  claim result == depth(vertex, line).sign()
+
+  sign_of(line.dot(vertex))
 }
 
 // Returns the pieces of a polygon that are on the inside of every line.
@@ -75,7 +105,7 @@ fn cut(take vertices: List<Vector>, line: Vector) -> List<List<Vector>> {
     if are_inside(old vertices, other) { all_inside(result, other) }
   }
 
-  sides = vertices.map(vertex => line.dot(vertex).sign())
+  sides = vertices.map(vertex => side(vertex, line))
   outside = sides.find(-1) else return [vertices]
 
   // Collect the runs of the outline that are inside, each from where it enters to where it leaves.
@@ -102,25 +132,28 @@ fn cut(take vertices: List<Vector>, line: Vector) -> List<List<Vector>> {
 
 // Returns where an edge meets a line. One of its ends may be on the line, but not both.
 fn crossing(inside: Vector, outside: Vector, line: Vector) -> Vector {
-  spec inner = dot(line.value(), inside.value())
-  spec outer = dot(line.value(), outside.value())
+  spec inner = depth(inside, line)
+  spec outer = depth(outside, line)
 
   proved require inside.w.value() > 0, outside.w.value() > 0, outer <= 0 <= inner, outer < inner
 
-  claim result.w.value() > 0 and dot(line.value(), result.value()) == 0
+  claim result.w.value() > 0 and depth(result, line) == 0
   claim every other: Vector {
     if is_inside(inside, other) and is_inside(outside, other) { is_inside(result, other) }
   } by {
-    dot_is_linear(other.value(), inside.value(), -outer, outside.value(), inner)
+    depth_is_linear(other, result, inside, -outer, outside, inner)
   }
 
-  proof dot_is_linear(line.value(), inside.value(), -outer, outside.value(), inner)
-  inside.scale(line.dot(outside).neg()).add(outside.scale(line.dot(inside)))
+  blend = inside.scale(line.dot(outside).neg()).add(outside.scale(line.dot(inside)))
+  proof depth_is_linear(line, blend, inside, -outer, outside, inner)
+  blend
 }
 
-proof fn dot_is_linear(line: Triple, a: Triple, a_share: Int, b: Triple, b_share: Int) {
-  claim dot(line, add(scale(a, a_share), scale(b, b_share)))
-    == dot(line, a) * a_share + dot(line, b) * b_share
+proof fn depth_is_linear(line: Vector, blend: Vector, a: Vector, of_a: Int, b: Vector, of_b: Int) {
+  require blend.value() == add(scale(a.value(), of_a), scale(b.value(), of_b)), of_a >= 0, of_b >= 0
+
+  claim depth(blend, line) == depth(a, line) * of_a + depth(b, line) * of_b
+  claim if depth(a, line) >= 0 and depth(b, line) >= 0 { depth(blend, line) >= 0 }
 }
 
 // Closes the runs into polygons. Along the line, an outline's exits and entries alternate, so the

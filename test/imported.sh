@@ -1,0 +1,24 @@
+#!/bin/sh
+# A program that imports the package proves the claims that its calls reach, with a shorter search
+# and without proofs/found/. So a proof that's only slow here can fail there.
+set -eu
+package=$PWD
+work=$(mktemp -d)
+trap 'rm -rf "$work"' EXIT
+cd "$work"
+stet new app tool empty
+cd app
+stet add "$package" local/perspective
+rm -f src/*.tests
+
+# The program is README.md's example, with the calls that it leaves out.
+sed -n '/^```stet$/,/^}$/p' "$package/README.md" | sed '1d; $d' > src/main.stet
+cat >> src/main.stet <<'END'
+
+  segment = perspective.Segment { from: shadow[0], to: shadow[2] }
+  _ = flatten.then(Homography.identity()).magnification(photo[0])
+  _ = flatten.map_segment_within(segment, Window(page[0], page[2]))
+  _ = flatten.map_polygon_within(shadow, Window(page[0], page[2]))
+}
+END
+stet prove
