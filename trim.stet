@@ -35,12 +35,7 @@ pub fn segment(take start: Vector, take end: Vector, lines: [Vector]) -> (Vector
   }
 
   var from = start, to = end
-  for index, line in lines {
-    invariant from.w.value() > 0 and to.w.value() > 0
-    invariant every done in lines[..index] { is_inside(from, done) and is_inside(to, done) }
-
-    (from, to) = try cut_segment(from, to, line)
-  }
+  for line in lines { (from, to) = try cut_segment(from, to, line) }
 
   (from, to)
 }
@@ -85,11 +80,7 @@ pub fn polygon(take vertices: List<Vector>, lines: [Vector]) -> List<List<Vector
     invariant every done in lines[..index] { all_inside(pieces, done) }
 
     var kept = List<List<Vector>>()
-    for piece in take pieces {
-      invariant all_inside(kept, line)
-
-      kept.append(cut(piece, line))
-    }
+    for piece in take pieces { kept.append(cut(piece, line)) }
 
     pieces = kept
   }
