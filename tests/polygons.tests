@@ -38,6 +38,15 @@ test "two legs that join beyond the horizon are two pieces" {
   expect flatten().map_polygon(legs, window()).pieces().size == 2
 }
 
+test "a hole that touches the outline on the window's edge isn't made a piece of its own" {
+  hole = [point(0, 0), point(3, 2), point(1, 3)]
+  var outline = hole[..] + [point(0, 0), point(-4, 6), point(6, 6), point(6, -2)]
+  if each(false, true) { outline.reverse() }
+  view = Window(point(-9, 0), point(9, 9))
+  pieces = Homography.identity().map_polygon_within(outline, view).pieces()
+  expect pieces.map(piece => winding(piece, point(1.5, 2))) == [0]
+}
+
 test "a polygon that goes further than a float can is trimmed" {
   expect flatten().map_polygon([road[0], road[1], point(1e308, 3.99)], window()) is :trimmed(_)
 }
