@@ -34,3 +34,16 @@ pub fn random_corners(edit rng: random.Rng) -> [Point; 4] {
 pub fn random_point(edit rng: random.Rng, reach: F64) -> Point {
   point(rng.float() * 2 - 1, rng.float() * 2 - 1) * reach
 }
+
+// How many times an outline goes around a point, with one direction counting as negative.
+pub fn winding(polygon: [Point], at: Point) -> Int {
+  var total = 0
+  for index, from in polygon {
+    to = polygon[(index + 1) % polygon.size]
+    side = (to - from).cross(at - from)
+    if from.y <= at.y < to.y and side > 0 { total += 1 }
+    if to.y <= at.y < from.y and side < 0 { total -= 1 }
+  }
+
+  total
+}

@@ -1,6 +1,6 @@
 import perspective { EmptyWindow, Homography, NumberError, Point, Segment, Window, point }
 import random
-import ../helpers { moved, random_corners, random_point, road, square }
+import ../helpers { moved, random_corners, random_point, road, square, winding }
 
 fn flatten() -> Homography { Homography.between(road, square) }
 
@@ -104,19 +104,6 @@ test "within a window, a segment is cut at either end, and keeps its direction" 
   expect flatten().map_segment_within(Segment { from: road[0], to: point(0, 4) }, view)
     == Segment { from: point(0, 0), to: point(0, 3) }
   expect flatten().map_segment_within(Segment { from: point(0, 4), to: sky }, view) is none
-}
-
-// How many times an outline goes around a point, with one direction counting as negative.
-fn winding(polygon: [Point], at: Point) -> Int {
-  var total = 0
-  for index, from in polygon {
-    to = polygon[(index + 1) % polygon.size]
-    side = (to - from).cross(at - from)
-    if from.y <= at.y < to.y and side > 0 { total += 1 }
-    if to.y <= at.y < from.y and side < 0 { total -= 1 }
-  }
-
-  total
 }
 
 // Spots in the window have to be covered just as often as the spots that they came from.
