@@ -39,7 +39,10 @@
 - `map_polygon` also trims a polygon whose image is too large for a float.
 - Trimming may start a piece at any vertex, and keeps the outline's direction. It merges repeated
   neighbors, counting the last and the first, and drops a piece that's left with fewer than three.
-- A polygon may cross itself. Together, its pieces wind around each spot as often as it did.
+- A polygon may touch itself, as one does that goes in to a hole and back. Its pieces don't overlap,
+  and a hole is never a piece.
+- A polygon may also cross itself, or run along one stretch more than twice. Together, its pieces
+  wind around each spot as often as it did, but one may be a hole in another.
 - A window's corners may come in either order. One with no area is refused, and so is a direction of
   (0, 0).
 - An answer that's too small for a float becomes 0.

@@ -27,7 +27,8 @@ pub type PolygonImage =
   | trimmed(List<List<Point>>)  // What's in the window, which may be several pieces.
   | hidden
 
-// Returns the polygons to draw.
+// Returns the polygons to draw. If the outline crossed itself, or ran along one stretch more than
+// twice, one piece may be a hole in another. So fill those together, as a single path.
 pub fn PolygonImage.pieces(take self) -> List<List<Point>> {
   match take self {
     :whole(vertices) => [vertices]

@@ -2,7 +2,7 @@
 // weight.
 import big { Integer }
 import ./algebra { add, dot, scale }
-import ./exact { Vector, sign_of }
+import ./exact { Vector, sign_of, turn }
 
 spec fn depth(vertex: Vector, line: Vector) -> Int {
   opaque
@@ -156,8 +156,8 @@ fn join(take runs: List<List<Vector>>, line: Vector) -> List<List<Vector>> {
     if all_inside(old runs, other) { all_inside(result, other) }
   }
 
-  entries = order_along(line, runs.map(run => run[0]))
-  exits = order_along(line, runs.map(run => run[run.size - 1]))
+  entries = order_along(line, runs.map(run => Edge.first_of(run)))
+  exits = order_along(line, runs.map(run => Edge.last_of(run)))
   var next = List.filled(runs.size, 0)
   for rank, exit in exits { next[exit] = entries[rank] }
 
@@ -180,13 +180,26 @@ fn join(take runs: List<List<Vector>>, line: Vector) -> List<List<Vector>> {
   pieces
 }
 
-// Returns the indexes of points on a line, in the order that they come along it.
-fn order_along(line: Vector, points: [Vector]) -> List<Int> {
+// A run's first or last edge. Every run has a vertex between its two ends.
+data Edge { on_line: Vector, inside: Vector }
+
+fn Edge.first_of(run: [Vector]) -> Edge { Edge { on_line: run[0], inside: run[1] } }
+
+fn Edge.last_of(run: [Vector]) -> Edge {
+  Edge { on_line: run[run.size - 1], inside: run[run.size - 2] }
+}
+
+// Returns the indexes of edges, in the order that they come along a line. If an outline touches
+// itself on the line, the edges that meet there come in the order that they have just inside it.
+fn order_along(line: Vector, edges: [Edge]) -> List<Int> {
   along = Vector { x: line.y, y: line.x.neg(), w: Integer.from_int(0) }
-  distances = points.map(point => along.dot(point))
-  var order = List.filled_by(points.size, index => index)
-  order.sort_with(
-    (a, b) => distances[a].mul(points[b].w).compare(distances[b].mul(points[a].w)) < 0
-  )
+  distances = edges.map(edge => along.dot(edge.on_line))
+  var order = List.filled_by(edges.size, index => index)
+  order.sort_with((a, b) => {
+    (first, second) = (edges[a], edges[b])
+    gap = distances[a].mul(second.on_line.w).compare(distances[b].mul(first.on_line.w))
+    if gap == 0 { turn(first.on_line, first.inside, second.inside).negative } else { gap < 0 }
+  })
+
   order
 }
