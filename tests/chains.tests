@@ -51,6 +51,20 @@ test "a rounded chain answers every call as the exact map does" {
   expect_same_answers(chain.inverse().then(exact).inverse(), exact.inverse())
 }
 
+test "a rounded chain keeps a line that runs along the window's edge" {
+  // Each step moves only the screen's left corners, so its right edge stays where it is.
+  screen = moved(square, p => p * point(1920, 1080))
+  var rng = random.new(each(1, 2, 3)), chain = Homography.identity()
+  for _ in 0..40 {
+    nudged = moved(screen, p => if p.x == 0 { p + random_point(edit rng, 2) } else { p })
+    chain = chain.then(Homography.between(screen, nudged))
+  }
+
+  border = Segment { from: point(1920, -100), to: point(1920, 1200) }
+  expect chain.map_segment_within(border, Window(screen[0], screen[2]))
+    == Segment { from: screen[1], to: screen[2] }
+}
+
 test "a rounded chain gives no position on the horizon, even if it then shrinks the plane" {
   shrink = Homography.between(square, moved(square, p => p * 1e-300))
   var chain = there_and_back(each(1, 2)).then(Homography.between(road, square))
