@@ -1,5 +1,5 @@
 // A chain of maps that's long enough to be rounded has to answer every call as the exact one would.
-import perspective { Homography, Line, Segment, Window, point }
+import perspective { Homography, Line, Point, Segment, Window, point }
 import random
 import ../helpers { moved, random_point, road, square }
 
@@ -49,6 +49,45 @@ test "a rounded chain answers every call as the exact map does" {
   expect_same_answers(chain.then(exact), exact)
   expect_same_answers(exact.then(chain), exact)
   expect_same_answers(chain.inverse().then(exact).inverse(), exact.inverse())
+}
+
+// Returns a piece from its lowest vertex on, without any that's partway along a level or upright
+// side. So two pieces of the same shape and direction give the same list.
+fn shape_of(piece: [Point]) -> List<Point> {
+  var corners = List<Point>()
+  for index, at in piece {
+    (last, next) = (piece[(index + piece.size - 1) % piece.size], piece[(index + 1) % piece.size])
+    if not (last.x == at.x == next.x or last.y == at.y == next.y) { corners.push(at) }
+  }
+
+  start = corners.find_min_by(at => (at.y, at.x)) else return []
+  corners[start..] + corners[..start]
+}
+
+fn grid_point(edit rng: random.Rng) -> Point {
+  point(F64(rng.below(5)) - 2, F64(rng.below(5)) - 2) * 2
+}
+
+// On this grid, many shapes run along an edge of the window, touch one, or pass through a corner.
+test "a rounded chain trims shapes on the window's edges as the exact map does" {
+  var rng = random.new(each(1, 2))
+  chain = there_and_back(u32(rng.below(100)))
+  (exact, window) = each(
+    (Homography.identity(), Window(point(0, -2), point(2, 2))),
+    (Homography.between(road, square), Window(point(0, 0), point(1, 1))),
+  )
+
+  rounded = each(chain.then(exact), chain.then(exact.inverse()).inverse())
+  for _ in 0..150 {
+    (a, b, c) = (grid_point(edit rng), grid_point(edit rng), grid_point(edit rng))
+    segment = Segment { from: a, to: b }
+    expect rounded.map_segment_within(segment, window) == exact.map_segment_within(segment, window)
+
+    if (b - a).cross(c - a) == 0 { continue }  // With no area, there's no shape to compare.
+    polygon = [a, (a + b) / 2, b, (b + c) / 2, c]
+    expect rounded.map_polygon_within(polygon, window).pieces().map(piece => shape_of(piece))
+      == exact.map_polygon_within(polygon, window).pieces().map(piece => shape_of(piece))
+  }
 }
 
 test "a rounded chain keeps a line that runs along the window's edge" {
