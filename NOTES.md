@@ -33,6 +33,9 @@
 - In a composed map that has been rounded, a point or a direction that matches the horizon for about
   3,072 bits, and whose image no float holds, counts as on it. So a chain that's undone step by step
   has no horizon, though it needn't be `==` to the identity.
+- Likewise, what a rounded map puts within about 2^-3072 of a window's edge counts as on it. So a
+  segment along the edge is kept, and a polygon that only borders the window is hidden. A trimmed
+  piece may lack a vertex that was partway along the edge.
 - If the origin is on the horizon, `matrix()` is scaled so that the larger of the bottom row's other
   entries is 1 or -1.
 - A magnification's `least` is never above its `most`.

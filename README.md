@@ -100,8 +100,8 @@ These panic if they're false:
 - Converting to and from floats, the accuracy of the shortcut's positions, and that no answer is a
   NaN or an infinity. Refusals and mapped points are compared with an independent model.
 - Which fault is reported, if corners have several.
-- That a chain stays short, and that a rounded one answers every call as the exact one would, on its
-  horizon too.
+- That a chain stays short, and that a rounded one gives the exact one's points and shapes, on its
+  horizon and on a window's edges too.
 - Trimming: that the pieces stay in the window, cover what the polygon did, come apart where they
   should, and repeat no neighboring vertex.
 - Segments, lines, vanishing points, the horizon's line, magnification's numbers and `matrix()`.

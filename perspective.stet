@@ -34,9 +34,10 @@ pub type CornerError = corners.CornerError
 
 pub fn point(x: F64, y: F64) -> Point { shapes.point(x, y) }
 
-// Rounding a long chain moves its horizon by about 2^-4096, and later steps can magnify that. So in
-// a rounded map, only this many bits of the horizon are trusted.
-const horizon_bits = 3072
+// Rounding a long chain moves everything by about 2^-4096, and later steps can magnify that. So
+// only this many bits of a rounded map are trusted to say what's on the horizon or on a window's
+// edge.
+const trusted_bits = 3072
 
 pub type Homography { exact: Matrix, quick: QuickMatrix, is_rounded: Bool }
   claim is_invertible(@exact.value())
@@ -118,7 +119,7 @@ fn Homography.of(matrix: Matrix, was_rounded: Bool = false) -> Homography {
   proof maps.multiples_are_invertible(matrix.value(), reduced.value())
 
   // If the matrix is short again, the rounding has canceled out.
-  is_rounded = was_rounded and reduced.bit_length() > horizon_bits
+  is_rounded = was_rounded and reduced.bit_length() > trusted_bits
   Homography { exact: reduced, quick: QuickMatrix.of(reduced), is_rounded }
 }
 
@@ -137,7 +138,7 @@ fn Homography.image(self, at: Vector) -> Vector {
   image = @exact.apply(at)
   if not @is_rounded { return image }
   weight_bits = image.w.magnitude.bit_length()
-  is_speck = @exact.w.bit_length() + at.bit_length() - weight_bits > horizon_bits
+  is_speck = @exact.w.bit_length() + at.bit_length() - weight_bits > trusted_bits
   is_past_floats = image.bit_length() - weight_bits > 1024
   if is_speck and is_past_floats { Vector { ..image, w: Integer.from_int(0) } } else { image }
 }

@@ -78,7 +78,7 @@ pub fn Homography.map_segment_within(self, segment: Segment, window: Window) -> 
   }
 
   (start, end) = (Vector.of_point(segment.from), Vector.of_point(segment.to))
-  (from, to) = try trim.segment(start, end, @source_edges(window))
+  (from, to) = try trim.segment(start, end, @source_edges(window, :outward))
   Segment { from: @visible_image(from), to: @visible_image(to) }
 }
 
@@ -108,7 +108,7 @@ fn Homography.trim_polygon(self, polygon: [Point], window: Window) -> PolygonIma
     fails NumberError {
   claim if succeeds { result is not :whole(_) }
 
-  cut = trim.polygon(exact_vertices(polygon), @source_edges(window))
+  cut = trim.polygon(exact_vertices(polygon), @source_edges(window, :inward))
   var pieces = List<List<Point>>()
   for piece in cut {
     // A cut through a vertex repeats it, and rounding can merge neighbors or collapse a sliver.
@@ -129,17 +129,31 @@ fn exact_vertices(polygon: [Point]) -> List<Vector> fails NumberError {
   polygon.map(vertex => Vector.of_point(vertex))
 }
 
+// A rounded map puts what should be on a window's edge a speck to one side or the other, so the
+// edge is moved out of its way. That's outward for a segment, which is kept if it runs along an
+// edge, and inward for a polygon, which isn't kept if it only borders one.
+type Nudge = outward | inward
+
 // Returns the window's edges as lines in the source. Whatever is inside all four is in front of the
 // horizon, since beyond it the left edge's inside and the right edge's don't overlap.
-fn Homography.source_edges(self, window: Window) -> List<Vector> fails NumberError {
+fn Homography.source_edges(self, window: Window, nudge: Nudge) -> List<Vector> fails NumberError {
   (low, high) = (window.low, window.high)
   [a, b, c, d] = [low, point(high.x, low.y), high, point(low.x, high.y)]
   [(a, b), (b, c), (c, d), (d, a)].map(((from, to)) => {
-    @exact.pull_back(Vector.of_point(from).cross(Vector.of_point(to)))
+    edge = Vector.of_point(from).cross(Vector.of_point(to))
+    @exact.pull_back(if @is_rounded { nudged(edge, nudge) } else { edge })
   })
 }
 
-// Maps a point that's inside the window's edges. They're floats, so rounding can't cross them.
+// Moves an edge by less than 2^-2000, which is far less than the gap between any two floats.
+fn nudged(edge: Vector, nudge: Nudge) -> Vector {
+  speck = Integer.from_int(if nudge is :outward { 1 } else { -1 }).shl(edge.bit_length())
+  scaled = edge.scale(Integer.from_int(1).shl(trusted_bits))
+  Vector { ..scaled, w: scaled.w.add(speck) }
+}
+
+// Maps a point that's inside the window's edges. It's rounded to the nearest float, which is in the
+// window even if they were nudged.
 fn Homography.visible_image(self, at: Vector) -> Point fails NumberError {
   @exact.apply(at).to_point() else panic("what's in the window is in front of the horizon")
 }
