@@ -73,7 +73,7 @@ pub fn Homography.between(source: [Point; 4], target: [Point; 4]) -> Homography 
 
 // Returns the map that leaves every point where it is.
 pub fn Homography.identity() -> Homography {
-  claim maps.is_multiple(algebra.diagonal(1), result.exact.value())
+  claim maps.is_multiple(algebra.diagonal(1), result.exact.value()) and not result.is_rounded
 
   Homography.of(Matrix.identity())
 }
@@ -82,6 +82,7 @@ pub fn Homography.identity() -> Homography {
 pub fn Homography.inverse(self) -> Homography {
   claim maps.is_multiple(algebra.inverse(@exact.value()), result.exact.value())
   claim maps.undoes(result.exact.value(), @exact.value())
+  claim @is_rounded or not result.is_rounded
 
   proof algebra.inverse_is_invertible(@exact.value())
   inverse = Homography.of(@exact.inverse(), @is_rounded)
@@ -98,6 +99,7 @@ pub fn Homography.then(self, next: Homography) -> Homography {
   claim if rounding.is_within(both, big.power(2, 4096) - 1) {
     maps.is_multiple(both, result.exact.value())
       and maps.does_both(result.exact.value(), @exact.value(), next.exact.value())
+      and (@is_rounded or next.is_rounded or not result.is_rounded)
   }
 
   product = @exact.then(next.exact)
