@@ -6,10 +6,14 @@
 - **Does a composed map remember the horizons of its two steps?** It's taken not to. It's one map
   with one horizon of its own, so A to B and then B to C is the same map as A to C. Two photos of a
   floor then match up in the sky too, though the sky has no place on the floor. A caller who wants
-  the floor's horizon to count maps in two steps.
+  the floor's horizon to count maps in two steps. If no point could take both steps, the composed
+  map may have no horizon and yet give no point a position.
 - **Is the horizon of a rounded chain exact enough?** It's taken to be. It's off by about 2^-4096,
   so a point on the unrounded chain's horizon could get a position if later steps shrank the plane
   some 1e900 times. Never rounding would rule that out, but each step of a chain would be slower.
+- **Must the pieces of a polygon that crosses itself be fit to fill one at a time?** It's taken that
+  they needn't be, so a caller who does that may paint over a hole. The alternative is to return
+  one piece, joined along the window's edges, whose joins would show if it were stroked.
 - **Is a dented or crossed quadrilateral a fold?** Only if the other one isn't dented or crossed in
   the same way. So both sets of corners may be listed in reading order, and a mirror image is fine.
 

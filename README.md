@@ -47,6 +47,9 @@ demo/main.stet is a longer example, which draws a tiled yard in perspective. Bui
 | `magnification(at)` | The local change in area, the most and the least stretch, and whether it's mirrored. |
 | `matrix()` | The 3 by 3 matrix, for a shader or another library. |
 
+Trimmed pieces can be filled one at a time. But if the polygon crosses itself, fill them together as
+one path, since a piece may be a hole in another.
+
 A `Point` is a `vectors.Vec2<F64>`, and a `Window` is a rectangle in the target. Bad corners fail
 with a `CornerError`, such as "the target's first, third and fourth corners are in a line" or "the
 picture would fold at the third corner". A NaN, an infinity or an answer that's too large for a
@@ -55,16 +58,19 @@ float fails with a `NumberError`.
 ## Accuracy and speed
 A map is held exactly, in big integers, so there's no tolerance to choose. Corners land exactly on
 their matches, and every mapped position is one of the two floats next to the true one. The
-exception is a composed map whose entries pass 4,096 bits, which is rounded to about that many. That
-takes a long chain, or coordinates that differ in size by hundreds of powers of ten.
+exception is a composed map whose entries pass 4,096 bits, which is rounded to that precision. That
+takes a chain of about ten maps, or two whose coordinates differ in size by some 80 powers of ten.
 
 Most points are mapped in floats, in about 10 ns each. Trimming takes about 10 µs a vertex, and
-building and composing a map about 0.3 ms. bench/main.stet measures these.
+building and composing a map about 0.3 ms. bench/main.stet measures these. Trimming with a rounded
+map takes 10 to 30 times as long. A chain that keeps squeezing the plane gets slower as it goes,
+since its entries grow by one bit for each halving.
 
 ## What's proved
 Apart from those about the shortcut and whole polygons, the proofs are about the exact integers that
-floats are converted to. The conversions themselves, in and out, are only tested. The proofs cover
-calls that return, and assume the claims of `big` and std.
+floats are converted to. So they say where a map's matrix takes a point. That `map_point` returns
+that position as floats, and only fails if no float holds it, is only tested. The proofs cover calls
+that return, and assume the claims of `big` and std.
 
 - **Corners.** `between` accepts corners exactly when they're finite, no three are within about
   2^-50 of their size of a line, and they don't fold. Its map takes each corner to its match, in
@@ -78,7 +84,8 @@ calls that return, and assume the claims of `big` and std.
   in 2^4092. That bound is for one call, and errors can grow along a chain.
 - **The horizon, in exact arithmetic.** `magnification`, and `map_point` when it doesn't take its
   float shortcut, never answer for a point on or beyond the map's horizon. They never return none
-  for one in front of it, unless the map was rounded.
+  for one in front of it, unless the map was rounded. For a rounded map, that's only tested, and the
+  horizon is the rounded one. A composed map's horizon is its own, and not those of its steps.
 - **The horizon, in the shortcut.** It uses floats that were made from the same map, and only picks
   a side if their sum is on that side by a billionth of its terms. *The proof stops there.* That
   this margin covers the rounding, which is a million times smaller, is argued in quick.stet and
@@ -103,7 +110,7 @@ These panic if they're false:
 - That a chain stays short, and that a rounded one gives the exact one's points and shapes, on its
   horizon and on a window's edges too.
 - Trimming: that the pieces stay in the window, cover what the polygon did, come apart where they
-  should, and repeat no neighboring vertex.
+  should, keep their holes, and repeat no neighboring vertex.
 - Segments, lines, vanishing points, the horizon's line, magnification's numbers and `matrix()`.
 - That no call panics.
 
