@@ -1,21 +1,14 @@
 # Notes
 
 ## Open questions about the spec
-- **Which plane is the window in?** It's taken to be a rectangle in the target plane, such as the
-  screen, since that's where a polygon runs off to infinity.
-- **Does a composed map remember the horizons of its two steps?** It's taken not to. It's one map
-  with one horizon of its own, so A to B and then B to C is the same map as A to C. Two photos of a
-  floor then match up in the sky too, though the sky has no place on the floor. A caller who wants
-  the floor's horizon to count maps in two steps. If no point could take both steps, the composed
-  map may have no horizon and yet give no point a position.
-- **Is the horizon of a rounded chain exact enough?** It's taken to be. It's off by about 2^-4096,
-  so a point on the unrounded chain's horizon could get a position if later steps shrank the plane
-  some 1e900 times. Never rounding would rule that out, but each step of a chain would be slower.
-- **Must the pieces of a polygon that crosses itself be fit to fill one at a time?** It's taken that
-  they needn't be, so a caller who does that may paint over a hole. The alternative is to return
-  one piece, joined along the window's edges, whose joins would show if it were stroked.
-- **Is a dented or crossed quadrilateral a fold?** Only if the other one isn't dented or crossed in
-  the same way. So both sets of corners may be listed in reading order, and a mirror image is fine.
+- **Which fault comes first for exactly four pairs?** It's taken to be the one that their corners are
+  refused for, once the tolerance is valid. So a source in a line is reported before a NaN in the
+  target, though with five pairs the NaN comes first.
+- **Can a fit with no tolerance be refused because the pairs don't agree?** It's taken that it can.
+  If some pairs are badly wrong, the sum may keep shrinking until the plane is flattened to a line,
+  and then no map is least. The alternative is to return a nearly flat map, which would be noise.
+- **Does a repeated pair count each time?** It's taken to, in the sum and toward "more than half, and
+  five at least". So four pairs and a copy of one always agree, if the four make a map.
 
 ## Rules that must always hold
 1. Each of my four corners lands on its match, and straight lines stay straight.
@@ -26,8 +19,21 @@
    steps would.
 5. A polygon that needs no trimming keeps its vertex count and order.
 6. A trimmed polygon stays inside my window, and covers just what can be seen of it there.
+7. What a fit tells me is true of the map that it gives me. Each miss is what I'd measure by mapping
+   that point myself, every kept pair is in front of the horizon, and with a tolerance the kept pairs
+   are exactly those within it.
+8. A fitted map inverts, composes, trims and minds its horizon as any other does, and a fit never
+   gives me a NaN or an infinity.
 
 ## Other rules
+- A window is a rectangle in the target plane, such as the screen.
+- A composed map has one horizon of its own, and forgets those of its steps. So A to B and then B to
+  C is the same map as A to C. A caller who wants a step's horizon to count maps in two steps. If no
+  point could take both, the composed map may have no horizon and yet give no point a position.
+- A rounded chain's horizon is off by about 2^-4096. So a point on the unrounded chain's horizon may
+  get a position, if later steps shrink the plane some 1e900 times.
+- A dented or crossed quadrilateral is only a fold if the other one isn't dented or crossed in the
+  same way. So both sets of corners may be listed in reading order, and a mirror image is fine.
 - Three corners also count as in a line if they're within about 2^-50 of their coordinates' size of
   being so, as (0.1, 0.3), (0.2, 0.6) and (0.3, 0.9) are. A repeated corner counts too.
 - Corners are named first to fourth, by their place in the list. Only one fault is reported: the
@@ -49,7 +55,21 @@
 - A polygon may touch itself, as one does that goes in to a hole and back. Its pieces don't overlap,
   and a hole is never a piece.
 - A polygon may also cross itself, or run along one stretch more than twice. Together, its pieces
-  wind around each spot as often as it did, but one may be a hole in another.
+  wind around each spot as often as it did, but one may be a hole in another. So they needn't be fit
+  to fill one at a time.
 - A window's corners may come in either order. One with no area is refused, and so is a direction of
   (0, 0).
 - An answer that's too small for a float becomes 0.
+- A fit makes the sum of the kept pairs' squared misses least, and the others have no pull on it.
+  With no tolerance, every pair is kept. With one, as many are kept as can be found to agree, and of
+  two sets of the same size, the one with the smaller misses.
+- A pair has no miss, and is never kept, if its source point is on or beyond the horizon, or if no
+  float holds its image or its miss.
+- Exactly four pairs give the map that their corners do, or are refused for the same reason.
+- A fit is refused for the first of these: fewer than four pairs, a tolerance that isn't a finite
+  number above 0, a NaN or an infinity, a plane whose points are in a line but for one spot at most,
+  and pairs that don't agree. With a tolerance and more than four pairs, it has to keep more than
+  half, and five at least, and those mustn't be in a line.
+- A pair that isn't finite is named by its index, from 0. If both its points are bad, the source is
+  named.
+- Points count as in a line, or as one spot, to the same 2^-50 as corners do.
