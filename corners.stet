@@ -143,7 +143,7 @@ fn check_quadrilateral(plane: Plane, points: [Point; 4]) -> [Vector; 4] fails Co
   corners
 }
 
-fn is_in_line(a: Vector, b: Vector, c: Vector) -> Bool {
+pub fn is_in_line(a: Vector, b: Vector, c: Vector) -> Bool {
   claim if algebra.determinant(a.value(), b.value(), c.value()) == 0 { result }
   claim result == quads.is_nearly_in_line(a.value(), b.value(), c.value())
 
