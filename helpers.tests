@@ -1,5 +1,6 @@
 // Shapes that the tests share.
 import random
+import ./pairs { Pair }
 import ./shapes { Point, point }
 
 pub const square = [point(0, 0), point(1, 0), point(1, 1), point(0, 1)]
@@ -47,3 +48,32 @@ pub fn winding(polygon: [Point], at: Point) -> Int {
 
   total
 }
+
+pub fn pair(x: F64, y: F64, to_x: F64, to_y: F64) -> Pair {
+  Pair { source: point(x, y), target: point(to_x, to_y) }
+}
+
+// These match exactly. The map takes (x, y) to (12x, 12y) / (1 + x), so its horizon is x = -1.
+pub const grid: List<Pair> = [
+  pair(0, 0, 0, 0),
+  pair(0, 1, 0, 12),
+  pair(0, 2, 0, 24),
+  pair(1, 0, 6, 0),
+  pair(1, 1, 6, 6),
+  pair(1, 2, 6, 12),
+  pair(3, 0, 9, 0),
+  pair(3, 1, 9, 3),
+  pair(3, 2, 9, 6),
+]
+
+// Marks on a football pitch, from metres to clicked pixels.
+pub const pitch: List<Pair> = [
+  pair(0, 0, 421, 299),
+  pair(52.5, 0, 959, 301),
+  pair(52.5, 68, 961, 900),
+  pair(0, 68, 19, 901),
+  pair(16.5, 13.84, 555, 378),
+  pair(16.5, 54.16, 399, 714),
+  pair(11, 34, 418, 520),
+  pair(52.5, 34, 960, 518),
+]

@@ -1,0 +1,48 @@
+// The pairs that a map is fitted to, and the reasons for refusing them.
+import ./corners { CornerError, Plane }
+import ./shapes { Point }
+import ./spread
+
+// A point in the source, and its match in the target.
+pub data Pair { source: Point, target: Point }
+
+pub type FitError =
+  | too_few
+  | bad_tolerance
+  // Exactly four pairs are corners, and are refused as `Homography.between` refuses them.
+  | corners(CornerError)
+  | not_finite(Plane, Int)  // This holds the pair's index, counting from 0.
+  | in_line(Plane)
+  | disagree
+
+pub FitError is Shown {
+  fn text(self) -> Text {
+    match self {
+      :too_few => "a fit needs four pairs at least"
+      :bad_tolerance => "the tolerance has to be a finite number above 0"
+      :corners(error) => "{error}"
+      :not_finite(plane, index) =>
+        "the {plane.name} of the pair at index {index} is NaN or infinite"
+      :in_line(plane) => "the {plane.name}'s points are in a line, but for one spot at most"
+      :disagree => "the pairs don't agree on a map"
+    }
+  }
+}
+
+pub fn Pair.is_finite(self) -> Bool { @source.is_finite() and @target.is_finite() }
+
+// Fails unless the pairs are finite, and are spread out in both planes.
+pub fn check(pairs: [Pair]) fails FitError {
+  if pairs.find_where(pair => not pair.is_finite()) is some(index) {
+    fail :not_finite(if pairs[index].source.is_finite() { :target } else { :source }, index)
+  }
+
+  if plane_in_line(pairs) is some(plane) { fail :in_line(plane) }
+}
+
+// Returns the first plane whose points are all in a line, but for one spot at most.
+pub fn plane_in_line(pairs: [Pair]) -> Plane? {
+  if spread.landmarks(pairs.map(pair => pair.source)) is none { return :source }
+  if spread.landmarks(pairs.map(pair => pair.target)) is none { return :target }
+  none
+}
