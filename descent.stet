@@ -1,0 +1,215 @@
+// Finds, in floats, a map that makes the sum of some pairs' squared misses least.
+//
+// Once the horizon is chosen, the rest of a map is affine, and `Frame.trend` gives the best one. So
+// only the horizon's two numbers are searched for, by Newton's method. Each step tilts the frame
+// that the last one left, so the formulas are only ever needed at a tilt of 0.
+import math
+import ./frames { Axes, Frame, Rows, Trend }
+import ./pairs { Pair }
+import ./shapes { Point, point }
+
+// Rounding moves the misses by up to about this share of the targets' spread.
+const rounding_share = 1e-14
+
+// A map whose images are correlated with the targets by less than this has flattened the plane to
+// a line, and only rounding gives it an inverse.
+const least_correlation = 1e-9
+
+pub data Estimate {
+  // The map applies `source`, then `rows`, and then undoes `target`.
+  source: Axes,
+  rows: Rows,
+  target: Axes,
+  // The sum of the squared misses, in the target's axes.
+  cost: F64,
+  // If this is false, the descent ran out of steps, or was flattening the plane.
+  is_least: Bool,
+}
+
+// Returns infinity if the pair has no miss.
+pub inline fn Estimate.miss(self, pair: Pair) -> F64 {
+  image = @rows.apply(@source.apply(pair.source)) else return F64.infinity()
+  miss = (image - @target.apply(pair.target)).length() / @target.scale.x
+  if miss.is_nan() { F64.infinity() } else { miss }
+}
+
+// Descends from one guess, which is close if the pairs agree well.
+pub fn nearest(pairs: [Pair], most_steps: Int) -> Estimate? {
+  problem = Problem.of(pairs)
+  start = try problem.start(pairs)
+  problem.descend(try problem.guess(start), most_steps)
+}
+
+// Descends from the affine map that fits best, so that the answer has a horizon only if that helps.
+pub fn from_affine(pairs: [Pair]) -> Estimate? {
+  problem = Problem.of(pairs)
+  problem.descend(try problem.start(pairs))
+}
+
+// Returns the local minimums that can be found, the lowest first. If some pairs are badly wrong
+// there may be several, or none, so this also starts with a horizon on each of eight sides.
+pub fn minimums(pairs: [Pair]) -> List<Estimate> {
+  problem = Problem.of(pairs)
+  start = problem.start(pairs) else return []
+  var starts: List<Trial?> = [problem.guess(start), start]
+  for side in 0..8 {
+    angle = F64(side) * math.tau / 8
+    toward = point(angle.cos(), angle.sin())
+    starts.push(problem.tilted(start, toward * (0.8 / (1 - start.frame.least_weight(toward)))))
+  }
+
+  starts
+    .filter_map(trial => problem.descend(try trial))
+    .filter(estimate => estimate.is_least)
+    .sorted_by(estimate => estimate.cost)
+}
+
+// `goals` are the targets in their axes, and `spread` is the root of the sum of their squares.
+data Problem { source: Axes, target: Axes, goals: List<Point>, spread: F64 }
+
+// A horizon, with the map that's best for it.
+data Trial { frame: Frame, trend: Trend, cost: F64 }
+
+fn Problem.of(pairs: [Pair]) -> Problem {
+  targets = pairs.map(pair => pair.target)
+  target = Axes.around(targets).squared()
+  goals = targets.map(at => target.apply(at))
+  Problem {
+    source: Axes.around(pairs.map(pair => pair.source)),
+    target,
+    spread: goals.sum(goal => goal.length_squared()).sqrt(),
+    goals,
+  }
+}
+
+fn Problem.start(self, pairs: [Pair]) -> Trial? {
+  @trial(try Frame.of(pairs.map(pair => @source.apply(pair.source))))
+}
+
+fn Problem.tilted(self, trial: Trial, tilt: Point) -> Trial? {
+  @trial(try trial.frame.tilted(tilt))
+}
+
+fn Problem.trial(self, take frame: Frame) -> Trial {
+  trend = frame.trend(index => @goals[index])
+  var cost = 0.0
+  for index, at in frame.points { cost += (trend.apply(at) - @goals[index]).length_squared() }
+
+  Trial { frame, trend, cost }
+}
+
+// Multiplying each miss by its point's weight makes the problem linear, so one step solves that.
+// It's exact for pairs that match exactly. Its horizon is pulled back if it would cut off a point.
+fn Problem.guess(self, start: Trial) -> Trial? {
+  model = @model(start, :weighted)
+  tilt = model.along_axes((slope, curvature) => if curvature > 0 { -slope / curvature } else { 0 })
+  weight = start.frame.least_weight(tilt)
+  frame = try start.frame.tilted(if weight > 0 { tilt } else { tilt * (0.5 / (1 - weight)) })
+  @trial(try frame.leveled())
+}
+
+fn Problem.descend(self, take start: Trial, most_steps: Int = 200) -> Estimate {
+  var trial = start
+  for _ in 0..most_steps {
+    model = @model(trial, :true_misses)
+
+    // Where the sum curves downward, as at a saddle, there's a lower one either way.
+    tilt = model.along_axes((slope, curvature) => {
+      if slope.abs() < curvature { -slope / curvature } else { F64.copysign(1, -slope) }
+    })
+
+    noise = rounding_share * @spread
+    if model.gain(tilt) <= noise * trial.cost.sqrt() {
+      // The gain also dies away as the horizon closes in on a point, but there the step stays long.
+      if trial.frame.points.all(at => tilt.dot(at).abs() < 0.01) {
+        return @estimate(@tilted(trial, tilt) else trial, true)
+      }
+
+      return @estimate(trial, trial.cost <= noise * noise)
+    }
+
+    trial = @improved(trial, tilt) else break
+  }
+
+  @estimate(trial, false)
+}
+
+// Halves a step until it helps. It mustn't jump to the horizon's edge, where it would be stuck.
+fn Problem.improved(self, trial: Trial, full_tilt: Point) -> Trial? {
+  for halvings in 0..30 {
+    tilt = full_tilt * F64.ldexp(1, -halvings)
+    if trial.frame.least_weight(tilt) > 0.1
+        and @tilted(trial, tilt) is some(next)
+        and next.cost < trial.cost {
+      return next
+    }
+  }
+
+  none
+}
+
+fn Problem.estimate(self, trial: Trial, has_converged: Bool) -> Estimate {
+  Estimate {
+    source: @source,
+    rows: trial.trend.after(trial.frame.rows),
+    target: @target,
+    cost: trial.cost,
+    is_least: has_converged and not @is_flat(trial),
+  }
+}
+
+fn Problem.is_flat(self, trial: Trial) -> Bool {
+  axes = Axes.around(@goals)
+  level = Frame.of(@goals.map(goal => axes.apply(goal))) else return true
+  trend = trial.frame.trend(index => level.points[index])
+  not (trend.per_x.cross(trend.per_y).abs() > least_correlation)
+}
+
+// How a sum changes with a small tilt t, which is by 2 t · slope + t · (the curvature times t).
+data Model { slope: Point, xx: F64, xy: F64, yy: F64 }
+
+type Sum = true_misses | weighted
+
+fn Problem.model(self, trial: Trial, sum: Sum) -> Model {
+  points = trial.frame.points
+  errors = List.filled_by(points.size, index => trial.trend.apply(points[index]) - @goals[index])
+
+  // A tilt moves each image in proportion to its lever. The affine part takes up the trend of those
+  // moves, and subtracting that here, and not from the sums, keeps what's left accurate.
+  levers = List.filled_by(points.size, index => {
+    @goals[index] - trial.trend.center + errors[index] * (if sum is :weighted { 0.0 } else { 2.0 })
+  })
+
+  x_trend = trial.frame.trend(index => levers[index] * points[index].x)
+  y_trend = trial.frame.trend(index => levers[index] * points[index].y)
+  var model = Model { slope: Point.zero(), xx: 0, xy: 0, yy: 0 }
+  for index, at in points {
+    (lever, error) = (levers[index], errors[index])
+    (by_x, by_y) = (lever * at.x - x_trend.apply(at), lever * at.y - y_trend.apply(at))
+    squared = if sum is :weighted { 0.0 } else { error.length_squared() }
+    model.slope += at * squared - point(error.dot(by_x), error.dot(by_y))
+    model.xx += by_x.dot(by_x) - squared * at.x * at.x
+    model.xy += by_x.dot(by_y) - squared * at.x * at.y
+    model.yy += by_y.dot(by_y) - squared * at.y * at.y
+  }
+
+  model
+}
+
+fn Model.curvature(self, tilt: Point) -> F64 {
+  @xx * tilt.x * tilt.x + 2 * @xy * tilt.x * tilt.y + @yy * tilt.y * tilt.y
+}
+
+fn Model.gain(self, tilt: Point) -> F64 { -(2 * @slope.dot(tilt) + @curvature(tilt)) }
+
+// Adds up a step along each of the two directions in which the sum changes independently, given
+// its slope and its curvature there.
+fn Model.along_axes(self, step: fn(F64, F64) -> F64) -> Point {
+  half = (@xx - @yy) / 2
+  longer = half.abs() + half.hypot(@xy)
+  toward = if half >= 0 { point(longer, @xy) } else { point(@xy, longer) }
+  first = if longer > 0 { (toward / longer).normalize_or_zero() } else { point(1, 0) }
+  second = first.perpendicular()
+  first * step(@slope.dot(first), @curvature(first))
+    + second * step(@slope.dot(second), @curvature(second))
+}

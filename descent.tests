@@ -1,0 +1,33 @@
+import random
+import ./helpers { grid, pair, pitch, random_point }
+
+test "the pitch's misses are found from every start" {
+  misses = [1.550, 0.563, 0.211, 0.514, 1.031, 1.431, 1.263, 0.620]
+  found = minimums(pitch) + [nearest(pitch, 10), from_affine(pitch)].filter_map(one => one)
+  expect found.size == 12
+  for estimate in found {
+    expect estimate.is_least
+    for index, one in pitch { expect estimate.miss(one).is_near(misses[index], 0.002) }
+  }
+}
+
+test "the guess alone matches exact pairs, and gives no miss beyond the horizon" {
+  estimate = nearest(grid, 0) else panic("the grid isn't a line")
+  expect grid.all(one => estimate.miss(one) < 1e-9)
+  expect estimate.miss(pair(-2, 1, 24, -12)) == F64.infinity()
+}
+
+test "the model has the sum's slope and curvature, even if the misses are large" (seed: u32) {
+  var rng = random.new(seed)
+  wrong = pitch.map(one => Pair { ..one, target: one.target + random_point(edit rng, 400) })
+  problem = Problem.of(wrong)
+  start = problem.start(wrong) else panic("the pitch isn't a line")
+  tilt = random_point(edit rng, 1e-4)
+  next = problem.tilted(start, tilt) else panic("the tilt is small")
+  expect problem.model(start, :true_misses).gain(tilt).is_near(start.cost - next.cost, 1e-10)
+}
+
+test "pairs that would fold the picture have no minimum" {
+  folded = [pair(0, 0, 0, 0), pair(2, 0, 2, 0), pair(2, 2, 0, 2), pair(0, 2, 2, 2)].list()
+  expect minimums(folded + [each(folded[0], pair(1, 1, 1, 1))]).is_empty()
+}
