@@ -5,6 +5,7 @@
 // that the last one left, so the formulas are only ever needed at a tilt of 0.
 import math
 import ./frames { Axes, Frame, Rows, Trend }
+import ./matrix { Matrix }
 import ./pairs { Pair }
 import ./shapes { Point, point }
 
@@ -22,6 +23,7 @@ pub data Estimate {
   target: Axes,
   // The sum of the squared misses, in the target's axes.
   cost: F64,
+  steps: Int,
   // If this is false, the descent ran out of steps, or was flattening the plane.
   is_least: Bool,
 }
@@ -31,6 +33,11 @@ pub inline fn Estimate.miss(self, pair: Pair) -> F64 {
   image = @rows.apply(@source.apply(pair.source)) else return F64.infinity()
   miss = (image - @target.apply(pair.target)).length() / @target.scale.x
   if miss.is_nan() { F64.infinity() } else { miss }
+}
+
+// The three steps are multiplied exactly, so a distant origin costs no precision.
+pub fn Estimate.matrix(self) -> Matrix {
+  @source.rows().exact().then(@rows.exact()).then(@target.rows().exact().inverse())
 }
 
 // Descends from one guess, which is close if the pairs agree well.
@@ -47,15 +54,17 @@ pub fn from_affine(pairs: [Pair]) -> Estimate? {
 }
 
 // Returns the local minimums that can be found, the lowest first. If some pairs are badly wrong
-// there may be several, or none, so this also starts with a horizon on each of eight sides.
+// there may be several, or none, so this also starts with a horizon on each of 16 sides.
 pub fn minimums(pairs: [Pair]) -> List<Estimate> {
   problem = Problem.of(pairs)
   start = problem.start(pairs) else return []
   var starts: List<Trial?> = [problem.guess(start), start]
-  for side in 0..8 {
-    angle = F64(side) * math.tau / 8
+  for side in 0..16 {
+    angle = F64(side) * math.tau / 16
     toward = point(angle.cos(), angle.sin())
-    starts.push(problem.tilted(start, toward * (0.8 / (1 - start.frame.least_weight(toward)))))
+    closeness = if side % 2 == 0 { 0.7 } else { 0.97 }  // At 1, the horizon would touch a point.
+    tilt = toward * (closeness / (1 - start.frame.least_weight(toward)))
+    starts.push(problem.tilted(start, tilt))
   }
 
   starts
@@ -110,7 +119,7 @@ fn Problem.guess(self, start: Trial) -> Trial? {
 
 fn Problem.descend(self, take start: Trial, most_steps: Int = 200) -> Estimate {
   var trial = start
-  for _ in 0..most_steps {
+  for steps in 0..most_steps {
     model = @model(trial, :true_misses)
 
     // Where the sum curves downward, as at a saddle, there's a lower one either way.
@@ -122,16 +131,16 @@ fn Problem.descend(self, take start: Trial, most_steps: Int = 200) -> Estimate {
     if model.gain(tilt) <= noise * trial.cost.sqrt() {
       // The gain also dies away as the horizon closes in on a point, but there the step stays long.
       if trial.frame.points.all(at => tilt.dot(at).abs() < 0.01) {
-        return @estimate(@tilted(trial, tilt) else trial, true)
+        return @estimate(@tilted(trial, tilt) else trial, steps, true)
       }
 
-      return @estimate(trial, trial.cost <= noise * noise)
+      return @estimate(trial, steps, trial.cost <= noise * noise)
     }
 
-    trial = @improved(trial, tilt) else break
+    trial = @improved(trial, tilt) else return @estimate(trial, steps, false)
   }
 
-  @estimate(trial, false)
+  @estimate(trial, most_steps, false)
 }
 
 // Halves a step until it helps. It mustn't jump to the horizon's edge, where it would be stuck.
@@ -148,14 +157,10 @@ fn Problem.improved(self, trial: Trial, full_tilt: Point) -> Trial? {
   none
 }
 
-fn Problem.estimate(self, trial: Trial, has_converged: Bool) -> Estimate {
-  Estimate {
-    source: @source,
-    rows: trial.trend.after(trial.frame.rows),
-    target: @target,
-    cost: trial.cost,
-    is_least: has_converged and not @is_flat(trial),
-  }
+fn Problem.estimate(self, trial: Trial, steps: Int, has_converged: Bool) -> Estimate {
+  rows = trial.trend.after(trial.frame.rows)
+  is_least = has_converged and rows.is_finite() and not @is_flat(trial)
+  Estimate { source: @source, rows, target: @target, cost: trial.cost, steps, is_least }
 }
 
 fn Problem.is_flat(self, trial: Trial) -> Bool {

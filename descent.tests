@@ -4,7 +4,7 @@ import ./helpers { grid, pair, pitch, random_point }
 test "the pitch's misses are found from every start" {
   misses = [1.550, 0.563, 0.211, 0.514, 1.031, 1.431, 1.263, 0.620]
   found = minimums(pitch) + [nearest(pitch, 10), from_affine(pitch)].filter_map(one => one)
-  expect found.size == 12
+  expect found.size == 20
   for estimate in found {
     expect estimate.is_least
     for index, one in pitch { expect estimate.miss(one).is_near(misses[index], 0.002) }

@@ -34,7 +34,7 @@ pub fn Vector.of_direction(direction: Point) -> Vector fails NumberError | ZeroD
 }
 
 // Returns the integer and the exponent for which a finite number is integer * 2^exponent.
-fn split_float(number: F64) -> (Int, Int) {
+pub fn split_float(number: F64) -> (Int, Int) {
   claim -1200 <= result.1 <= 1200
 
   (fraction, exponent) = number.frexp()

@@ -1,6 +1,10 @@
 // The coordinates that a fit works in. They're chosen so that floats keep their precision, however
 // large, far away or thin the caller's points are.
+import arrays
+import big { Integer }
 import vectors { Vec3 }
+import ./exact { Vector, split_float }
+import ./matrix { Matrix }
 import ./shapes { Point, point }
 
 // A matrix in floats, by rows, as `Matrix` is in integers.
@@ -127,6 +131,28 @@ pub inline fn Rows.apply(self, at: Point) -> Point? {
   column = Vec3.of(at, 1)
   weight = @w.dot(column)
   if weight > 0 { point(@x.dot(column), @y.dot(column)) / weight } else { none }
+}
+
+pub fn Rows.is_finite(self) -> Bool { @x.is_finite() and @y.is_finite() and @w.is_finite() }
+
+// Returns the same map in integers. The entries have to be finite.
+pub fn Rows.exact(self) -> Matrix {
+  var lowest = 0
+  for row in [@x, @y, @w] {
+    for entry in [row.x, row.y, row.z] { lowest = min(lowest, split_float(entry).1) }
+  }
+
+  [x, y, w] = arrays.map([@x, @y, @w], row => {
+    Vector { x: count_of(row.x, lowest), y: count_of(row.y, lowest), w: count_of(row.z, lowest) }
+  })
+
+  Matrix { x, y, w }
+}
+
+// Returns how many times 2^unit goes into a number.
+fn count_of(number: F64, unit: Int) -> Integer {
+  (integer, exponent) = split_float(number)
+  Integer.from_int(integer).shl(exponent - unit)
 }
 
 fn mean(points: [Point]) -> Point {

@@ -8,18 +8,21 @@
 
 pub module
 
-part lines, magnification, polygons
+part fit, lines, magnification, polygons
 
 import big { Integer }
 import ./algebra { is_invertible }
 import ./corners
+import ./descent { Estimate }
 import ./exact { Vector, quotient, sign_of }
 import ./maps
 import ./matrix { Matrix }
+import ./pairs as pair_lists
 import ./quads
 import ./quick { QuickMatrix }
 import ./rounding
 import ./shapes
+import ./spread
 import ./trim
 
 pub type Point = shapes.Point
@@ -31,6 +34,8 @@ pub type ZeroDirection = shapes.ZeroDirection
 pub type Plane = corners.Plane
 pub type Corner = corners.Corner
 pub type CornerError = corners.CornerError
+pub type Pair = pair_lists.Pair
+pub type FitError = pair_lists.FitError
 
 pub fn point(x: F64, y: F64) -> Point { shapes.point(x, y) }
 

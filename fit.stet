@@ -1,0 +1,117 @@
+// Fitting a map to many pairs. The search is in floats, and only proposes a map. What the caller is
+// told is then measured with that map itself.
+part of perspective
+
+pub data Fit {
+  map: Homography,
+  root_mean_square: F64,  // This is of the kept pairs' misses.
+  pairs: List<PairFit>,   // There's one for each pair, in the same order.
+}
+
+// The miss is the distance from where a pair's source lands to its target. There's none if the
+// source is on or beyond the horizon, or if no float holds its image or its miss.
+pub data PairFit { miss: F64?, is_kept: Bool }
+
+// Returns the map that makes the sum of the pairs' squared misses least. Misses are measured in the
+// target, so that's where clicked or measured points belong.
+pub fn Homography.fit(pairs: [Pair]) -> Fit fails FitError {
+  if pairs.size < 4 { fail :too_few }
+  if pairs is [a, b, c, d] {
+    return Fit.of(between_pairs(a, b, c, d) catch error { fail :corners(error) }, pairs)
+  }
+
+  pair_lists.check(pairs)
+  fit = Fit.of(least_squares(pairs) else fail :disagree, pairs)
+  if not fit.pairs.all(one => one.is_kept) { fail :disagree }
+  fit
+}
+
+fn Fit.of(take map: Homography, pairs: [Pair]) -> Fit {
+  fits = pairs.map(pair => {
+    miss = map.miss(pair)
+    PairFit { miss, is_kept: miss is not none }
+  })
+
+  misses = fits.filter_map(one => if one.is_kept { one.miss } else { none })
+  Fit { map, root_mean_square: root_mean_square(misses), pairs: fits }
+}
+
+fn Homography.miss(self, pair: Pair) -> F64? {
+  offset = (try @position(pair.source)) - pair.target
+  miss = offset.x.hypot(offset.y)
+  if miss.is_finite() { miss } else { none }
+}
+
+// Dividing by the largest first keeps the squares from overflowing or vanishing.
+fn root_mean_square(misses: [F64]) -> F64 {
+  var largest = 0.0
+  for miss in misses { largest = max(largest, miss) }
+
+  if largest == 0 { return 0 }
+  largest * (misses.sum(miss => (miss / largest).powi(2)) / F64(misses.size)).sqrt()
+}
+
+fn between_pairs(a: Pair, b: Pair, c: Pair, d: Pair) -> Homography fails CornerError {
+  source = [a.source, b.source, c.source, d.source]
+  Homography.between(source, [a.target, b.target, c.target, d.target])
+}
+
+// Returns a map at which the sum of all the pairs' squared misses is least, if one can be found.
+fn least_squares(pairs: [Pair]) -> Homography? {
+  // Pairs that match exactly get their exact map, which floats would only come close to.
+  through_four = through_landmarks(pairs)
+  if through_four is some(map) and pairs.all(pair => map.miss(pair) == 0.0) { return map }
+
+  // If the coordinates differ hugely in size, the exact map through four is the better start.
+  [lowest_minimum(pairs), through_four?.polished(pairs)]
+    .filter_map(map => map)
+    .min_by(map => Fit.of(map, pairs).root_mean_square)
+}
+
+fn lowest_minimum(pairs: [Pair]) -> Homography? {
+  for estimate in descent.minimums(pairs) {
+    if Homography.invertible(estimate.matrix())?.polished(pairs) is some(map) { return map }
+  }
+
+  none
+}
+
+// Returns a map that takes four well spread pairs to their matches.
+fn through_landmarks(pairs: [Pair]) -> Homography? {
+  marks = (try spread.landmarks(pairs.map(pair => pair.source))).map(index => pairs[index])
+  for d in 3..6 {
+    for c in 2..d {
+      for b in 1..c {
+        for a in 0..b {
+          return between_pairs(marks[a], marks[b], marks[c], marks[d]) catch _ { continue }
+        }
+      }
+    }
+  }
+
+  none
+}
+
+// Fits a second map from this one's images to the targets, and returns the two composed. Those
+// images are right to the last bit, so that takes out what an estimate lost to rounding, as it does
+// near the horizon. A correction that had far to go may need correcting too.
+fn Homography.polished(self, pairs: [Pair]) -> Homography? {
+  var map = self
+  for _ in 0..5 {
+    var rest = List<Pair>()
+    for pair in pairs {
+      rest.push(Pair { ..pair, source: try map.position(pair.source) })
+    }
+
+    correction = try descent.from_affine(rest)
+    if not correction.is_least { return none }
+    map = try Homography.invertible(map.exact.then(correction.matrix()))
+    if correction.steps <= 1 { return map }
+  }
+
+  none
+}
+
+fn Homography.invertible(matrix: Matrix) -> Homography? {
+  if matrix.determinant().is_zero() { none } else { Homography.of(matrix) }
+}
