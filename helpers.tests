@@ -77,3 +77,14 @@ pub const pitch: List<Pair> = [
   pair(11, 34, 418, 520),
   pair(52.5, 34, 960, 518),
 ]
+
+// Returns pairs from within 1 of the origin to pixels, each of which is off by up to `noise` both
+// ways. A random map made them, and its horizon is outside that square.
+pub fn noisy_pairs(edit rng: random.Rng, count: Size, noise: F64) -> List<Pair> {
+  (tilt, angle) = (random_point(edit rng, 0.4), rng.float() * 7)
+  List.filled_by(count, _ => {
+    source = random_point(edit rng, 1)
+    image = source.rotate(point(angle.cos(), angle.sin())) * 500 / (1 + tilt.dot(source))
+    Pair { source, target: image + random_point(edit rng, noise) }
+  })
+}
