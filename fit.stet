@@ -12,24 +12,65 @@ pub data Fit {
 // source is on or beyond the horizon, or if no float holds its image or its miss.
 pub data PairFit { miss: F64?, is_kept: Bool }
 
-// Returns the map that makes the sum of the pairs' squared misses least. Misses are measured in the
-// target, so that's where clicked or measured points belong.
-pub fn Homography.fit(pairs: [Pair]) -> Fit fails FitError {
+// Returns the map that makes the sum of the kept pairs' squared misses least. With no tolerance,
+// every pair is kept, and with one, just those that this map misses by no more than that. Misses
+// are measured in the target, so that's where clicked or measured points belong.
+pub fn Homography.fit(pairs: [Pair], tolerance: F64? = none) -> Fit fails FitError {
   if pairs.size < 4 { fail :too_few }
+  if tolerance is some(most) and not (most.is_finite() and most > 0) { fail :bad_tolerance }
   if pairs is [a, b, c, d] {
-    return Fit.of(between_pairs(a, b, c, d) catch error { fail :corners(error) }, pairs)
+    return Fit.of(between_pairs(a, b, c, d) catch error { fail :corners(error) }, pairs, tolerance)
   }
 
   pair_lists.check(pairs)
-  fit = Fit.of(least_squares(pairs) else fail :disagree, pairs)
-  if not fit.pairs.all(one => one.is_kept) { fail :disagree }
-  fit
+  if least_squares(pairs) is some(map) {
+    fit = Fit.of(map, pairs, tolerance)
+    if fit.pairs.all(one => one.is_kept) { return fit }
+  }
+
+  largest_agreement(pairs, tolerance else fail :disagree) else fail :disagree
 }
 
-fn Fit.of(take map: Homography, pairs: [Pair]) -> Fit {
+// The first set that the search proposes nearly always holds up, and at once. It may not if a miss
+// is within rounding of the tolerance, or if the set is in a line.
+const most_proposals = 16
+const most_refits = 8
+
+fn largest_agreement(pairs: [Pair], tolerance: F64) -> Fit? {
+  var best: Fit? = none
+  for proposal in consensus.search(pairs, tolerance).first_items(most_proposals) {
+    to_beat = best?.kept_count() else 0
+    if proposal.count <= to_beat { break }
+    if confirmed(pairs, tolerance, proposal.is_kept) is some(fit) and fit.kept_count() > to_beat {
+      best = fit
+    }
+  }
+
+  best
+}
+
+// Returns a fit that keeps exactly the pairs that its map was fitted to, starting from a proposal.
+fn confirmed(pairs: [Pair], tolerance: F64, proposal: [Bool]) -> Fit? {
+  var is_kept = proposal.list()
+  for _ in 0..most_refits {
+    kept = consensus.chosen(pairs, is_kept)
+    if not consensus.is_enough(kept.size, pairs.size) { return none }
+    if pair_lists.plane_in_line(kept) is not none { return none }
+    fit = Fit.of(try least_squares(kept), pairs, tolerance)
+    is_within = fit.pairs.map(one => one.is_kept)
+    if is_within == is_kept { return fit }
+    is_kept = is_within
+  }
+
+  none
+}
+
+fn Fit.kept_count(self) -> Int { @pairs.count(one => one.is_kept) }
+
+fn Fit.of(take map: Homography, pairs: [Pair], tolerance: F64?) -> Fit {
   fits = pairs.map(pair => {
     miss = map.miss(pair)
-    PairFit { miss, is_kept: miss is not none }
+    PairFit { miss, is_kept: miss is some(size) and size <= (tolerance else F64.infinity()) }
   })
 
   misses = fits.filter_map(one => if one.is_kept { one.miss } else { none })
@@ -65,7 +106,7 @@ fn least_squares(pairs: [Pair]) -> Homography? {
   // If the coordinates differ hugely in size, the exact map through four is the better start.
   [lowest_minimum(pairs), through_four?.polished(pairs)]
     .filter_map(map => map)
-    .min_by(map => Fit.of(map, pairs).root_mean_square)
+    .min_by(map => Fit.of(map, pairs, none).root_mean_square)
 }
 
 fn lowest_minimum(pairs: [Pair]) -> Homography? {

@@ -12,6 +12,7 @@ part fit, lines, magnification, polygons
 
 import big { Integer }
 import ./algebra { is_invertible }
+import ./consensus
 import ./corners
 import ./descent { Estimate }
 import ./exact { Vector, quotient, sign_of }

@@ -1,6 +1,7 @@
-// Fits with no tolerance, which keep every pair.
-import perspective { Fit, Homography, Pair, Point, Window, point }
+// Fits that keep every pair, and refusals.
+import perspective { Homography, Pair, Window, point }
 import ../helpers { four, grid, pair, pitch, square }
+import ./fit_helpers { has_misses, takes, with_targets_swapped }
 
 const page: List<Pair> = [
   pair(300, 200, 0, 0),
@@ -9,34 +10,17 @@ const page: List<Pair> = [
   pair(200, 400, 0, 297),
 ]
 
-fn takes(map: Homography, from: Point, to: Point) -> Bool {
-  map.map_point(from) is some(at) and (at - to).max_abs_component() <= 0.002
-}
-
-fn has_misses(fit: Fit, misses: [F64]) -> Bool {
-  for index, one in fit.pairs {
-    if not (one.miss is some(miss) and miss.is_near(misses[index], 0.002)) { return false }
-  }
-
-  fit.pairs.size == misses.size
-}
-
-fn with_targets_swapped(pairs: [Pair], one: Int, other: Int) -> List<Pair> {
-  var swapped = copy pairs
-  swapped[one].target = pairs[other].target
-  swapped[other].target = pairs[one].target
-  swapped
-}
-
 test "four pairs give the map between those corners" {
-  fit = Homography.fit(page)
+  fit = Homography.fit(page, each(none, some(3.0), some(5e-324)))
   expect fit.map == Homography.between(four(i => page[i].source), four(i => page[i].target))
   expect fit.pairs.size == 4 and fit.pairs.all(one => one.is_kept and one.miss == 0.0)
   expect fit.root_mean_square == 0
 }
 
 test "four pairs are refused as their corners are" {
-  expect Homography.fit(with_targets_swapped(page, 2, 3)) fails :corners(:folded([:third, :fourth]))
+  expect Homography.fit(with_targets_swapped(page, 2, 3), each(none, some(3.0))) fails :corners(
+    :folded([:third, :fourth])
+  )
 
   var spoiled = copy grid[..4]
   spoiled[0].target.x = F64.nan()

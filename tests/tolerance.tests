@@ -1,0 +1,92 @@
+// Fits that leave wrong pairs out.
+import perspective { Homography, Pair, point }
+import random
+import ../helpers { grid, noisy_pairs, pair, pitch, random_point }
+import ./fit_helpers { expect_truthful, has_misses, left_out, takes, with_targets_swapped }
+
+test "two swapped marks on the pitch are left out" {
+  pairs = with_targets_swapped(pitch, 4, 6)
+  fit = Homography.fit(pairs, 3.0)
+  expect_truthful(fit, pairs, 3.0)
+  expect left_out(fit) == [4, 6]
+  expect has_misses(fit, [0.482, 0.862, 0.114, 0.870, 198.723, 1.295, 195.607, 0.450])
+  expect fit.root_mean_square.is_near(0.777, 0.002)
+  expect takes(fit.map, point(94, 34), point(1499.523, 518.698))
+}
+
+test "a pair has no miss beyond the horizon or on it, or if no float holds its image or its miss" {
+  most = F64.max_value()
+  tenth = each(pair(-2, 1, 24, -12), pair(-1, 1, 0, 0), pair(0, most, 0, 0), pair(1, 1, most, most))
+  fit = Homography.fit(grid + [tenth], each(0.01, 5e-324))
+  expect left_out(fit) == [9] and fit.pairs[9].miss is none
+  expect fit.map.map_point(point(2, 1)) == point(8, 4)
+}
+
+test "a miss that equals the tolerance is kept, and one that's a float over isn't" {
+  pairs = pitch + [pair(30, 30, 0, 0)]
+  miss = Homography.fit(pitch).pairs[0].miss else panic("it's kept")
+  expect left_out(Homography.fit(pairs, miss)) == [8]
+
+  fit = Homography.fit(pairs, miss.nextafter(0))
+  expect_truthful(fit, pairs, miss.nextafter(0))
+  expect left_out(fit).size == 2
+}
+
+test "a bad tolerance is refused, after too few pairs and before any other fault" {
+  bad = each(0.0, -1.0, F64.nan(), F64.infinity())
+  expect Homography.fit(grid[..3], bad) fails :too_few
+  expect Homography.fit(grid[..each(4, 9)], bad) fails :bad_tolerance
+  expect Homography.fit(grid + [pair(0, 0, F64.nan(), 0)], bad) fails :bad_tolerance
+}
+
+test "five pairs at least have to agree, and more than half" {
+  expect Homography.fit(pitch, 0.001) fails :disagree
+  expect Homography.fit(pitch[..4] + [pair(30, 30, 0, 0)], 3.0) fails :disagree
+
+  wrong = List.filled_by(6, i => pair(F64(7 * i), F64(i * i), F64(i * i * i), F64(2000 - 300 * i)))
+  expect left_out(Homography.fit(pitch[..6] + wrong[..5], 3.0)) == [6, 7, 8, 9, 10]
+  expect Homography.fit(pitch[..6] + wrong, 3.0) fails :disagree
+}
+
+test "pairs that agree aren't enough if they're in a line" {
+  line = List.filled_by(7, i => pair(F64(i), 0, F64(i), 0))
+  expect Homography.fit(line + [pair(0, 5, 0, 5), pair(6, 5, 3, -9)], 0.01) fails :disagree
+}
+
+// The slow model fits every set of the pairs, with no tolerance.
+fn most_that_agree(pairs: [Pair], tolerance: F64) -> Int {
+  var most = 0
+  for bits in reverse 0..(1 << pairs.size) {
+    indexes = List.filled_by(pairs.size, i => i).filter(i => ((bits >> i) & 1) == 1)
+    if indexes.size <= max(most, max(4, pairs.size / 2)) { continue }
+    map = Homography.fit(indexes.map(i => pairs[i])).map catch _ { continue }
+    within = List.filled_by(pairs.size, i => i).filter(i => {
+      map.map_point(pairs[i].source) is some(at) and (at - pairs[i].target).length() <= tolerance
+    })
+
+    if within == indexes { most = indexes.size }
+  }
+
+  most
+}
+
+test "of a few pairs, as many are kept as any set that agrees, even if the tolerance is tight" {
+  var rng = random.new(1), refused = 0
+  for _ in 0..40 {
+    var pairs = noisy_pairs(edit rng, 6 + rng.below(3), 1)
+    for edit one in pairs[..rng.below(3)] { one.target += random_point(edit rng, 20) }
+
+    tolerance = 0.2 + rng.float()
+    most = most_that_agree(pairs, tolerance)
+    if most == 0 {
+      expect Homography.fit(pairs, tolerance) fails :disagree
+      refused += 1
+    } else {
+      fit = Homography.fit(pairs, tolerance)
+      expect_truthful(fit, pairs, tolerance)
+      expect left_out(fit).size == pairs.size - most
+    }
+  }
+
+  expect 0 < refused < 20
+}
