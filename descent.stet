@@ -31,7 +31,11 @@ pub data Estimate {
 // Returns infinity if the pair has no miss.
 pub inline fn Estimate.miss(self, pair: Pair) -> F64 {
   image = @rows.apply(@source.apply(pair.source)) else return F64.infinity()
-  miss = (image - @target.apply(pair.target)).length() / @target.scale.x
+  offset = image - @target.apply(pair.target)
+
+  // Next to one huge target, the others' squares vanish. `hypot` avoids that, but is slower.
+  length = if offset.length() > 1e-150 { offset.length() } else { offset.x.hypot(offset.y) }
+  miss = length / @target.scale.x
   if miss.is_nan() { F64.infinity() } else { miss }
 }
 

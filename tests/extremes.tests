@@ -1,8 +1,9 @@
 // Gives every call numbers from the whole range of floats. A call may find its answer too large,
 // but it mustn't panic, or return a NaN or an infinity.
-import perspective { Homography, Line, NumberError, Point, Segment, Window, point }
+import perspective { Homography, Line, NumberError, Pair, Point, Segment, Window, point }
 import random
-import ../helpers { four }
+import ../helpers { four, noisy_pairs }
+import ./fit_helpers { expect_truthful }
 
 const sizes = [0, 5e-324, 1e-300, 1e-100, 1e-9, 0.1, 1, 3, 1e16, 1e100, 1e300, F64.max_value()]
 
@@ -71,4 +72,27 @@ test "a corner that's next to a rounded map's horizon isn't taken to be on it" {
   target = [point(-5e-324, 0), point(1e-300, 0), point(F64.max_value(), 1e-300), point(1, 1e100)]
   map = Homography.between(source, target).then(Homography.identity())
   for index in 0..4 { expect map.map_point(source[index]) == target[index] }
+}
+
+test "a fit to extreme pairs is finite and true of its map" {
+  set_time_limit(120s)
+  var rng = random.new(3), accepted = 0
+  for _ in 0..200 {
+    var pairs = noisy_pairs(edit rng, 4 + rng.below(11), 1)
+    (from, to) = (extreme_point(edit rng), extreme_point(edit rng) / 1e4)
+    for edit one in pairs {
+      one = Pair { source: one.source.times(from), target: one.target.times(to) }
+      if rng.chance(0.1) { one.source = extreme_point(edit rng) }
+      if rng.chance(0.1) { one.target = extreme_point(edit rng) }
+    }
+
+    tolerance =
+      [none, some(to.max_abs_component() * 3), some(extreme_number(edit rng).abs())][rng.below(3)]
+    fit = Homography.fit(pairs, tolerance) catch _ { continue }
+    accepted += 1
+    expect_truthful(fit, pairs, tolerance)
+    expect fit.map.inverse().inverse() == fit.map
+  }
+
+  expect accepted > 40
 }
