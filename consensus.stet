@@ -8,7 +8,8 @@ import ./shapes { Point }
 // Up to this many pairs, every set that's large enough is tried.
 const most_for_every_set = 12
 
-// Pairs that agree seldom take this many steps. For others, a rough map is enough to show which to drop.
+// Pairs that agree seldom take this many steps. For others, a rough map is enough to show which to
+// drop.
 const most_steps = 40
 
 const most_rounds = 100

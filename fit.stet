@@ -147,10 +147,10 @@ fn Homography.polished(self, pairs: [Pair]) -> Homography? {
     correction = try descent.from_affine(rest)
     if not correction.is_least { return none }
     map = try Homography.invertible(map.exact.then(correction.matrix()))
-    if correction.steps <= 1 { return map }
+    if correction.steps <= 1 { break }
   }
 
-  none
+  map
 }
 
 fn Homography.invertible(matrix: Matrix) -> Homography? {

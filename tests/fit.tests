@@ -43,6 +43,13 @@ test "the pitch is fitted, in survey coordinates too" {
   expect takes(fit.map, point(94, 34) + offset, point(1500.814, 518.418))
 }
 
+// At 1e15, floats are an eighth of a pixel apart, so the misses are rounded that much.
+test "the pitch fits as well as rounding allows when its targets are far from the origin" {
+  (offset, rounding) = each((5.4e6, 1e-8), (1e12, 1e-3), (1e15, 0.125))
+  fit = Homography.fit(pitch.map(one => Pair { ..one, target: one.target + point(offset, offset) }))
+  expect fit.root_mean_square.is_near(Homography.fit(pitch).root_mean_square, rounding)
+}
+
 test "the pitch fits as well when it's mirrored, repeated, or of any size in either plane" {
   from = each(point(1, 1), point(-1, 1), point(1e-300, 1e300), point(1e306, -1e306))
   to = each(1.0, 1e-300, 1e305)

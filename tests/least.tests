@@ -94,3 +94,12 @@ test "points next to the horizon don't cost the others their precision" (seed: u
   // The map that made the pairs misses each by less than this.
   expect Homography.fit(pairs).root_mean_square < 1.42
 }
+
+// Here the images' own rounding gives every correction something to do.
+test "pairs whose targets are a few thousand floats apart are fitted" {
+  var rng = random.new(3)
+  for _ in 0..100 {
+    pairs = noisy_pairs(edit rng, 8, 1).map(one => Pair { ..one, target: one.target + 1e15 })
+    expect Homography.fit(pairs).root_mean_square < 1.42
+  }
+}
