@@ -16,6 +16,38 @@ pub data PairFit { miss: F64?, is_kept: Bool }
 // every pair is kept, and with one, just those that this map misses by no more than that. Misses
 // are measured in the target, so that's where clicked or measured points belong.
 pub fn Homography.fit(pairs: [Pair], tolerance: F64? = none) -> Fit fails FitError {
+  spec is_valid = tolerance is none or (tolerance is some(most) and most.is_finite() and most > 0)
+
+  claim if succeeds { result.is_true_of(pairs, tolerance) }
+  claim if succeeds and pairs.size > 4 {
+    if tolerance is none { result.pairs.all(one => one.is_kept) } else { result.keeps_enough() }
+  }
+
+  // No pair is kept unless a caller could map it, and no miss is a NaN or an infinity.
+  claim if succeeds {
+    every index, one in result.pairs {
+      (not one.is_kept or result.map.position(pairs[index].source) is not none)
+        and (one.miss is none or (one.miss is some(miss) and miss.is_finite()))
+    }
+  }
+
+  claim (fails :too_few) == (pairs.size < 4)
+  claim (fails :bad_tolerance) == (pairs.size >= 4 and not is_valid)
+  claim if pairs.size > 4 and is_valid {
+    (fails :not_finite(_, _)) == pairs.any(pair => not pair.is_finite())
+  }
+
+  claim if fails :not_finite(plane, index) { pair_lists.is_first_not_finite(pairs, plane, index) }
+  claim if pairs is [a, b, c, d] and is_valid {
+    source = [a.source, b.source, c.source, d.source]
+    target = [a.target, b.target, c.target, d.target]
+    if Homography.between(source, target) fails CornerError(error) {
+      fails :corners(same) and same == error
+    } else {
+      succeeds and identical(result.map, Homography.between(source, target))
+    }
+  }
+
   if pairs.size < 4 { fail :too_few }
   if tolerance is some(most) and not (most.is_finite() and most > 0) { fail :bad_tolerance }
   if pairs is [a, b, c, d] {
@@ -31,12 +63,32 @@ pub fn Homography.fit(pairs: [Pair], tolerance: F64? = none) -> Fit fails FitErr
   largest_agreement(pairs, tolerance else fail :disagree) else fail :disagree
 }
 
+// Whether each pair has the miss that the map gives it, and is kept just if that's within the
+// tolerance.
+spec fn Fit.is_true_of(self, pairs: [Pair], tolerance: F64?) -> Bool {
+  @pairs.size == pairs.size and every index, one in @pairs {
+    identical(one.miss, @map.miss(pairs[index]))
+      and one.is_kept == match (one.miss, tolerance) {
+        (none, _) => false
+        (some(_), none) => true
+        (some(miss), some(most)) => miss <= most
+      }
+  }
+}
+
+spec fn Fit.keeps_enough(self) -> Bool {
+  kept = @pairs.count(one => one.is_kept)
+  kept >= 5 and 2 * kept > @pairs.size
+}
+
 // The first set that the search proposes nearly always holds up, and at once. It may not if a miss
 // is within rounding of the tolerance, or if the set is in a line.
 const most_proposals = 16
 const most_refits = 8
 
 fn largest_agreement(pairs: [Pair], tolerance: F64) -> Fit? {
+  claim if result is some(fit) { fit.is_true_of(pairs, tolerance) and fit.keeps_enough() }
+
   var best: Fit? = none
   for proposal in consensus.search(pairs, tolerance).first_items(most_proposals) {
     to_beat = best?.kept_count() else 0
@@ -51,12 +103,14 @@ fn largest_agreement(pairs: [Pair], tolerance: F64) -> Fit? {
 
 // Returns a fit that keeps exactly the pairs that its map was fitted to, starting from a proposal.
 fn confirmed(pairs: [Pair], tolerance: F64, proposal: [Bool]) -> Fit? {
+  claim if result is some(fit) { fit.is_true_of(pairs, tolerance) and fit.keeps_enough() }
+
   var is_kept = proposal.list()
   for _ in 0..most_refits {
     kept = consensus.chosen(pairs, is_kept)
-    if not consensus.is_enough(kept.size, pairs.size) { return none }
     if pair_lists.plane_in_line(kept) is not none { return none }
     fit = Fit.of(try least_squares(kept), pairs, tolerance)
+    if not consensus.is_enough(fit.kept_count(), pairs.size) { return none }
     is_within = fit.pairs.map(one => one.is_kept)
     if is_within == is_kept { return fit }
     is_kept = is_within
@@ -68,6 +122,8 @@ fn confirmed(pairs: [Pair], tolerance: F64, proposal: [Bool]) -> Fit? {
 fn Fit.kept_count(self) -> Int { @pairs.count(one => one.is_kept) }
 
 fn Fit.of(take map: Homography, pairs: [Pair], tolerance: F64?) -> Fit {
+  claim identical(result.map, map) and result.is_true_of(pairs, tolerance)
+
   fits = pairs.map(pair => {
     miss = map.miss(pair)
     PairFit { miss, is_kept: miss is some(size) and size <= (tolerance else F64.infinity()) }
@@ -78,6 +134,14 @@ fn Fit.of(take map: Homography, pairs: [Pair], tolerance: F64?) -> Fit {
 }
 
 fn Homography.miss(self, pair: Pair) -> F64? {
+  claim match @position(pair.source) {
+    none => result is none
+    some(image) => {
+      distance = (image.x - pair.target.x).hypot(image.y - pair.target.y)
+      if distance.is_finite() { identical(result, some(distance)) } else { result is none }
+    }
+  }
+
   offset = (try @position(pair.source)) - pair.target
   miss = offset.x.hypot(offset.y)
   if miss.is_finite() { miss } else { none }

@@ -33,11 +33,26 @@ pub fn Pair.is_finite(self) -> Bool { @source.is_finite() and @target.is_finite(
 
 // Fails unless the pairs are finite, and are spread out in both planes.
 pub fn check(pairs: [Pair]) fails FitError {
+  claim (fails :not_finite(_, _)) == pairs.any(pair => not pair.is_finite())
+  claim if fails :not_finite(plane, index) { is_first_not_finite(pairs, plane, index) }
+  claim succeeds or fails (:not_finite(_, _) | :in_line(_))
+
   if pairs.find_where(pair => not pair.is_finite()) is some(index) {
     fail :not_finite(if pairs[index].source.is_finite() { :target } else { :source }, index)
   }
 
   if plane_in_line(pairs) is some(plane) { fail :in_line(plane) }
+}
+
+pub spec fn is_first_not_finite(pairs: [Pair], plane: Plane, index: Int) -> Bool {
+  0 <= index < pairs.size
+    and (every earlier in 0..index {
+      pairs[earlier].source.is_finite() and pairs[earlier].target.is_finite()
+    })
+    and match plane {
+      :source => not pairs[index].source.is_finite()
+      :target => pairs[index].source.is_finite() and not pairs[index].target.is_finite()
+    }
 }
 
 // Returns the first plane whose points are all in a line, but for one spot at most.
