@@ -2,6 +2,7 @@
 
 A Stet package for the perspective mapping (homography) between two quadrilaterals, such as a page
 and its photo. It builds, inverts and composes maps, and carries points, lines and polygons across.
+It also fits a map to many pairs of points, and says which pairs are wrong.
 
 A map's *horizon* is the line in its source that it sends to infinity. The side with your four
 corners is *in front*. Nothing on the horizon or beyond it is ever given a position.
@@ -36,6 +37,7 @@ demo/main.stet is a longer example, which draws a tiled yard in perspective. Bui
 | Call | What it gives |
 |-|-|
 | `Homography.between(source, target)` | The map that takes four corners to four others. |
+| `Homography.fit(pairs, tolerance)` | The map that best matches many pairs, with each one's miss. The tolerance is optional. |
 | `Homography.identity()`, `inverse()`, `then(next)` | The map that does nothing, that goes back, or that takes two steps. |
 | `map_point(at)` | A position, or none on or beyond the horizon. |
 | `map_segment(segment)` | A segment, a ray if it reaches the horizon, or `:hidden`. |
@@ -55,6 +57,67 @@ with a `CornerError`, such as "the target's first, third and fourth corners are 
 picture would fold at the third corner". A NaN, an infinity or an answer that's too large for a
 float fails with a `NumberError`.
 
+## Fitting a map to many pairs
+A pair's *miss* is the distance in the target from where its source point lands to its match, and a
+fit makes the sum of the kept pairs' squared misses least. So **put the clicked points in the
+target**, since they're the ones that are off, and use `inverse()` to go back.
+
+```stet
+import local/perspective { Homography, Pair, point }
+
+fn main() {
+  // These go from metres on a pitch to clicked pixels. Two of the clicks have been mixed up.
+  marks = [
+    Pair { source: point(0, 0), target: point(421, 299) },
+    Pair { source: point(52.5, 0), target: point(959, 301) },
+    Pair { source: point(52.5, 68), target: point(961, 900) },
+    Pair { source: point(0, 68), target: point(19, 901) },
+    Pair { source: point(16.5, 13.84), target: point(418, 520) },
+    Pair { source: point(16.5, 54.16), target: point(399, 714) },
+    Pair { source: point(11, 34), target: point(555, 378) },
+    Pair { source: point(52.5, 34), target: point(960, 518) },
+  ]
+
+  fit = Homography.fit(marks, tolerance: 3.0)
+  Console.print("off by {fit.root_mean_square.to_fixed(2)} pixels")  // 0.78
+  for index, mark in fit.pairs {
+    if not mark.is_kept { Console.print("mark {index} is wrong") }  // 4 and 6
+  }
+
+  if fit.map.inverse().map_point(point(1500, 519)) is some(at) {
+    Console.print("{at.x.round()}, {at.y.round()} metres")  // 94, 34
+  }
+}
+```
+
+With no tolerance, every pair is kept. With one, a pair is kept exactly when its `miss` is at most
+the tolerance, and the map is the one that the kept pairs would give alone. A pair has no miss if its
+source point is on or beyond the horizon, or if no float holds its image or its miss. Exactly four
+pairs give the map that `between` does. A fit fails with the first `FitError` that applies:
+
+| Error | Why |
+|-|-|
+| `:too_few` | There are fewer than four pairs. |
+| `:bad_tolerance` | The tolerance isn't a finite number above 0. |
+| `:corners(error)` | There are exactly four pairs, and `between` fails with this `CornerError`. |
+| `:not_finite(plane, index)` | This is the first pair with a NaN or an infinity, counting from 0. |
+| `:in_line(plane)` | That plane's points are all in a line, but for one spot at most. |
+| `:disagree` | No map was found. With a tolerance, it has to keep more than half of the pairs, and five at least, that aren't in a line. With none, badly wrong pairs can leave no best map short of flattening the plane. |
+
+### The limits of the search
+The same input always gives the same answer, but a larger set of pairs may agree than is found.
+- With up to 12 pairs, every set that's large enough is tried. With more, it draws four pairs at a
+  time, from 1,000 to about 15,000 times, refits the best draws, and tries adding what they left out.
+- That finds a clear majority. If the tolerance is no larger than the clicks' own error, it may keep
+  a few less than it could, or refuse a bare majority. So allow about three times that error.
+- If most of the pairs are in a line or at one spot, and the few good ones elsewhere are far
+  outnumbered by wrong ones, those few may not be found.
+- The search is in floats. It may leave out a good pair that's next to the horizon, or very far from
+  the rest, and a tolerance under about 1e-13 of the targets' size may only suit exact pairs.
+- The sum is least among nearby maps. If badly wrong pairs are kept, there may be several such maps,
+  and the fit gives the best that it reaches from 19 starts. If some targets are over 1e10 times
+  further out than the rest, it may stop short.
+
 ## Accuracy and speed
 A map is held exactly, in big integers, so there's no tolerance to choose. Corners land exactly on
 their matches, and every mapped position is one of the two floats next to the true one. The
@@ -66,9 +129,12 @@ building and composing a map about 0.3 ms. bench/main.stet measures these. Trimm
 map takes 10 to 30 times as long. A chain that keeps squeezing the plane gets slower as it goes,
 since its entries grow by one bit for each halving.
 
+A fit of eight pairs takes about a millisecond, and one of a thousand about 40 ms. Ten thousand, with
+40% of them wrong, take about 0.2 s, which bench/fit.stet measures, and a million about 30 s.
+
 ## What's proved
-Apart from those about the shortcut and whole polygons, the proofs are about the exact integers that
-floats are converted to. So they say where a map's matrix takes a point. That `map_point` returns
+Apart from those about the shortcut, whole polygons and fits, the proofs are about the exact integers
+that floats are converted to. So they say where a map's matrix takes a point. That `map_point` returns
 that position as floats, and only fails if no float holds it, is only tested. The proofs cover calls
 that return, and assume the claims of `big` and std.
 
@@ -96,12 +162,23 @@ that return, and assume the claims of `big` and std.
 - **Cutting.** Each vertex that's left after a polygon or a segment is cut is inside every line that
   it was cut along. That those lines are the window's edges, and that nothing is lost, is only
   tested.
+- **A fit's report.** It has an entry for each pair, in order. Each miss is the `hypot` from what the
+  fit's map gives by `map_point` to the pair's target, or none if there's no such position or the
+  distance isn't finite. A pair is kept exactly when it has a miss, and that's within any tolerance.
+  So `map_point` gives every kept pair a position.
+- **A fit's refusals.** Too few pairs, a bad tolerance and a NaN or an infinity are refused in that
+  order, and only when they apply, and the first pair that isn't finite is named with its plane. Four
+  pairs get `between`'s map or its refusal. Nothing proves that more than four are ever accepted.
 
 ## What's checked on every call
 These panic if they're false:
 - The common factor that's divided out of a matrix does divide every entry. The proofs about
   corners, the inverse and composing rest on this check, since `big` doesn't prove its `gcd`.
 - Each trimmed vertex is in front of the horizon.
+
+A fit of more than four pairs is refused unless these are true, and it's proved that none skips them:
+- Its matrix has an inverse, so what's proved above of every map holds for it too.
+- With no tolerance, it keeps every pair. With one, it keeps more than half, and five at least.
 
 ## What's only tested
 - Converting to and from floats, the accuracy of the shortcut's positions, and that no answer is a
@@ -112,6 +189,9 @@ These panic if they're false:
 - Trimming: that the pieces stay in the window, cover what the polygon did, come apart where they
   should, keep their holes, and repeat no neighboring vertex.
 - Segments, lines, vanishing points, the horizon's line, magnification's numbers and `matrix()`.
+- Fits: that the sum is least, which is compared with an independent model, and that the pairs left
+  out have no pull. Also the root mean square, that four pairs have misses of 0, which points are in
+  a line, and how many pairs the search keeps.
 - That no call panics.
 
 `stet prove` on a program that imports the package proves some of these claims again, which takes

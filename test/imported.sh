@@ -11,8 +11,13 @@ cd app
 stet add "$package" local/perspective
 rm -f src/*.tests
 
-# The program is README.md's example, with the calls that it leaves out.
-sed -n '/^```stet$/,/^}$/p' "$package/README.md" | sed '1d; $d' > src/main.stet
+example() {
+  awk -v wanted="$1" '/^```$/ { on = 0 } on; /^```stet$/ { on = ++seen == wanted }' \
+    "$package/README.md"
+}
+
+# The first program is README.md's first example, with the calls that it leaves out.
+example 1 | sed '$d' > src/main.stet
 cat >> src/main.stet <<'END'
 
   segment = perspective.Segment { from: shadow[0], to: shadow[2] }
@@ -21,4 +26,8 @@ cat >> src/main.stet <<'END'
   _ = flatten.map_polygon_within(shadow, Window(page[0], page[2]))
 }
 END
+stet prove
+
+# The second is its fit.
+example 2 > src/main.stet
 stet prove
