@@ -1,6 +1,5 @@
 // The coordinates that a fit works in. They're chosen so that floats keep their precision, however
 // large, far away or thin the caller's points are.
-import arrays
 import big { Integer }
 import vectors { Vec3 }
 import ./exact { Vector, split_float }
@@ -142,11 +141,11 @@ pub fn Rows.exact(self) -> Matrix {
     for entry in [row.x, row.y, row.z] { lowest = min(lowest, split_float(entry).1) }
   }
 
-  [x, y, w] = arrays.map([@x, @y, @w], row => {
-    Vector { x: count_of(row.x, lowest), y: count_of(row.y, lowest), w: count_of(row.z, lowest) }
-  })
+  Matrix { x: exact_row(@x, lowest), y: exact_row(@y, lowest), w: exact_row(@w, lowest) }
+}
 
-  Matrix { x, y, w }
+fn exact_row(row: Vec3<F64>, unit: Int) -> Vector {
+  Vector { x: count_of(row.x, unit), y: count_of(row.y, unit), w: count_of(row.z, unit) }
 }
 
 // Returns how many times 2^unit goes into a number.
