@@ -1,14 +1,14 @@
 # Notes
 
 ## Open questions about the spec
-- **Which fault comes first for exactly four pairs?** It's taken to be the one that their corners are
-  refused for, once the tolerance is valid. So a source in a line is reported before a NaN in the
-  target, though with five pairs the NaN comes first.
-- **Can a fit with no tolerance be refused because the pairs don't agree?** It's taken that it can.
-  If some pairs are badly wrong, the sum may keep shrinking until the plane is flattened to a line,
-  and then no map is least. The alternative is to return a nearly flat map, which would be noise.
-- **Does a repeated pair count each time?** It's taken to, in the sum and toward "more than half, and
-  five at least". So four pairs and a copy of one always agree, if the four make a map.
+- **Is a matrix with no inverse refused, though "any finite numbers will do"?** It's taken to be,
+  since it flattens the plane to a line or a spot, and rule 4 couldn't hold for it. That's only if
+  its determinant is exactly 0. One that's nearly flat is taken as given.
+- **What if the point that I can see is exactly on the matrix's horizon?** It's taken to be refused.
+  Neither sign puts it in front, and rule 3 gives it no position.
+- **Is a matrix with nothing in front accepted?** It's taken to be, since the front is where w is
+  positive. So a bottom row of (0, 0, -1), with no point, makes a map that gives no point a position.
+  The alternative is to refuse it, but then some composed maps couldn't be saved and loaded.
 
 ## Rules that must always hold
 1. Each of my four corners lands on its match, and straight lines stay straight.
@@ -24,6 +24,9 @@
    are exactly those within it.
 8. A fitted map inverts, composes, trims and minds its horizon as any other does, and a fit never
    gives me a NaN or an infinity.
+9. With a map that's made from a matrix, a point lands where the nine numbers say, as accurately as
+   with any other map.
+10. Multiplying all nine by one positive number, with no rounding, gives an equal map.
 
 ## Other rules
 - A window is a rectangle in the target plane, such as the screen.
@@ -65,11 +68,22 @@
   two sets of the same size, the one with the smaller misses.
 - A pair has no miss, and is never kept, if its source point is on or beyond the horizon, or if no
   float holds its image or its miss.
-- Exactly four pairs give the map that their corners do, or are refused for the same reason.
+- Exactly four pairs give the map that their corners do. Once the tolerance is valid, they're refused
+  for the fault that their corners are. So a source in a line is reported before a NaN in the target,
+  though with five pairs the NaN comes first.
 - A fit is refused for the first of these: fewer than four pairs, a tolerance that isn't a finite
   number above 0, a NaN or an infinity, a plane whose points are in a line but for one spot at most,
   and pairs that don't agree. With a tolerance and more than four pairs, it has to keep more than
   half, and five at least, and those mustn't be in a line.
+- A fit with no tolerance is also refused as not agreeing, if badly wrong pairs let the sum keep
+  shrinking until the plane is flattened to a line. No map is least then.
+- A repeated pair counts each time, in the sum and toward "more than half, and five at least". So four
+  pairs and a copy of one always agree, if the four make a map.
 - A pair that isn't finite is named by its index, from 0. If both its points are bad, the source is
   named.
 - Points count as in a line, or as one spot, to the same 2^-50 as corners do.
+- A matrix's front is where w is positive. If I give a source point that I can see, it's that point's
+  side instead, and the matrix's sign doesn't matter.
+- A matrix is refused for the first of these: an entry that's a NaN or an infinity, a point that is,
+  having no inverse, and a point on its horizon. The first bad entry, going row by row, is named by
+  its row and column from 0.
