@@ -1,8 +1,6 @@
 // The coordinates that a fit works in. They're chosen so that floats keep their precision, however
 // large, far away or thin the caller's points are.
-import big { Integer }
 import vectors { Vec3 }
-import ./exact { Vector, split_float }
 import ./matrix { Matrix }
 import ./shapes { Point, point }
 
@@ -136,22 +134,7 @@ pub fn Rows.is_finite(self) -> Bool { @x.is_finite() and @y.is_finite() and @w.i
 
 // Returns the same map in integers. The entries have to be finite.
 pub fn Rows.exact(self) -> Matrix {
-  var lowest = 0
-  for row in [@x, @y, @w] {
-    for entry in [row.x, row.y, row.z] { lowest = min(lowest, split_float(entry).1) }
-  }
-
-  Matrix { x: exact_row(@x, lowest), y: exact_row(@y, lowest), w: exact_row(@w, lowest) }
-}
-
-fn exact_row(row: Vec3<F64>, unit: Int) -> Vector {
-  Vector { x: count_of(row.x, unit), y: count_of(row.y, unit), w: count_of(row.z, unit) }
-}
-
-// Returns how many times 2^unit goes into a number.
-fn count_of(number: F64, unit: Int) -> Integer {
-  (integer, exponent) = split_float(number)
-  Integer.from_int(integer).shl(exponent - unit)
+  Matrix.of_floats([[@x.x, @x.y, @x.z], [@y.x, @y.y, @y.z], [@w.x, @w.y, @w.z]])
 }
 
 fn mean(points: [Point]) -> Point {

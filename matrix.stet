@@ -2,7 +2,7 @@
 // sign matters, since that says which side of the horizon is in front.
 import big { Integer, power }
 import ./algebra { Rows }
-import ./exact { Vector, sign_of, turn }
+import ./exact { Vector, sign_of, split_float, turn }
 import ./maps
 import ./quads
 import ./rounding
@@ -25,6 +25,27 @@ pub fn Matrix.identity() -> Matrix {
     y: Vector { x: zero, y: one, w: zero },
     w: Vector { x: zero, y: zero, w: one },
   }
+}
+
+// Returns the same map in integers, with nothing rounded. The entries have to be finite.
+pub fn Matrix.of_floats(rows: [[F64; 3]; 3]) -> Matrix {
+  var lowest = 0
+  for row in rows {
+    for entry in row { lowest = min(lowest, split_float(entry).1) }
+  }
+
+  [x, y, w] = rows
+  Matrix { x: exact_row(x, lowest), y: exact_row(y, lowest), w: exact_row(w, lowest) }
+}
+
+fn exact_row(row: [F64; 3], unit: Int) -> Vector {
+  Vector { x: count_of(row[0], unit), y: count_of(row[1], unit), w: count_of(row[2], unit) }
+}
+
+// Returns how many times 2^unit goes into a number.
+fn count_of(number: F64, unit: Int) -> Integer {
+  (integer, exponent) = split_float(number)
+  Integer.from_int(integer).shl(exponent - unit)
 }
 
 pub fn Matrix.apply(self, vector: Vector) -> Vector {
