@@ -8,7 +8,7 @@
 
 pub module
 
-part fit, lines, magnification, polygons
+part entries, fit, lines, magnification, polygons
 
 import big { Integer }
 import ./algebra { is_invertible }

@@ -1,0 +1,110 @@
+// Maps that are made from the entries of a matrix.
+import perspective { Homography, Line, MatrixError, Segment, Window, point }
+import ../helpers { square }
+
+type Rows = [[F64; 3]; 3]
+
+// This takes (x, y) to (12x, 12y) / (1 + x), so its horizon is x = -1.
+const tilt: Rows = [[12, 0, 0], [0, 12, 0], [1, 0, 1]]
+
+fn times(rows: Rows, factor: F64) -> Rows {
+  var scaled = rows
+  for edit row in scaled {
+    for edit entry in row { entry *= factor }
+  }
+
+  scaled
+}
+
+test "a matrix gives the same map as corners that it matches, and comes back out" {
+  map = Homography.from_matrix(tilt)
+  expect map.map_point(point(2, 1)) == point(8, 4) and map.map_point(point(-2, 0)) is none
+  expect map.matrix() == tilt
+
+  source = [point(0, 0), point(1, 0), point(1, 2), point(0, 2)]
+  target = [point(0, 0), point(6, 0), point(6, 12), point(0, 24)]
+  expect map == Homography.between(source, target)
+}
+
+test "a positive multiple of a matrix gives an equal map" {
+  factor = each(0.25, 7, F64.ldexp(1, 1000), F64.ldexp(1, -1070))
+  expect Homography.from_matrix(times(tilt, factor)) == Homography.from_matrix(tilt)
+}
+
+test "a negated matrix has the other side in front" {
+  map = Homography.from_matrix(times(tilt, -1))
+  expect map.map_point(point(2, 1)) is none and map.map_point(point(-2, 0)) == point(24, 0)
+}
+
+test "a map far from the origin survives being saved and loaded" {
+  field = [
+    point(500_000, 5_400_000),
+    point(500_052.5, 5_400_000),
+    point(500_052.5, 5_400_068),
+    point(500_000, 5_400_068),
+  ]
+
+  pixels = [point(421, 299), point(959, 301), point(961, 900), point(19, 901)]
+  loaded = Homography.from_matrix(Homography.between(field, pixels).matrix())
+  for index, corner in field {
+    expect loaded.map_point(corner) is some(at) and (at - pixels[index]).length() < 1e-6
+  }
+}
+
+test "entries may differ in size by any amount" {
+  map = Homography.from_matrix([[1e300, 0, 0], [0, 1e-300, 0], [0, 0, 1]])
+  expect map.map_point(point(1e-300, 1e300)) is some(at) and (at - point(1, 1)).length() < 1e-9
+}
+
+test "a matrix that swaps the axes is mirrored, and has no horizon" {
+  map = Homography.from_matrix([[0, 1, 0], [1, 0, 0], [0, 0, 1]])
+  expect map.map_point(point(3, 4)) == point(4, 3) and map.horizon() is none
+  expect map.magnification(point(3, 4)) is some(zoom) and zoom.is_mirrored
+}
+
+test "a matrix with nothing in front hides everything" {
+  map = Homography.from_matrix([[1, 0, 0], [0, 1, 0], [0, 0, -1]])
+  (from, to, window) = (point(0, 0), point(1, 2), Window(point(-9, -9), point(9, 9)))
+  expect map.map_point(from) is none and map.inverse().map_point(from) is none
+  expect map.map_segment_within(Segment { from, to }, window) is none
+  expect map.map_line(Line { through: from, direction: to }) is :hidden
+  expect map.map_polygon(square, window) is :hidden
+  expect map.horizon() is none and Homography.from_matrix(map.matrix()) == map
+}
+
+test "the first entry that isn't finite is named, going row by row" {
+  expect Homography.from_matrix([
+    [12, 0, 0],
+    [0, 12, F64.infinity()],
+    [F64.nan(), 0, 1],
+  ]) fails :not_finite(1, 2)
+
+  var rows = tilt
+  (first, bad) = (each(0..9), each(F64.nan(), F64.infinity(), -F64.infinity()))
+  for index in first..9 { rows[index / 3][index % 3] = bad }
+  expect Homography.from_matrix(rows) fails :not_finite(row, column)
+    and (row, column) == (first / 3, first % 3)
+}
+
+test "a matrix with no inverse is refused" {
+  rows: Rows = each(
+    [[0, 0, 0], [0, 0, 0], [0, 0, 0]],
+    [[1, 0, 0], [0, 1, 0], [0, 0, 0]],
+    [[1, 0, 0], [0, 0, 0], [0, 0, 1]],
+    [[1, 2, 3], [4, 5, 6], [7, 8, 9]],
+    [[1e300, 0.1, 5e-324], [0, 1, 0], [1e300, 0.1, 5e-324]],
+  )
+
+  expect Homography.from_matrix(rows) fails :no_inverse
+}
+
+test "a matrix that's one rounding step from having no inverse is taken as given" {
+  map = Homography.from_matrix([[1, 1, 0], [1, F64.nextafter(1, 2), 0], [0, 0, 1]])
+  expect map.map_point(point(-1, 1)) == point(0, F64.epsilon())
+  expect map.inverse().map_point(point(0, F64.epsilon())) == point(-1, 1)
+}
+
+test "the messages say what's wrong with a matrix" {
+  expect "{MatrixError.not_finite(1, 2)}" == "the entry at row 1, column 2 is NaN or infinite"
+  expect "{MatrixError.no_inverse}" == "the matrix has no inverse, so it would flatten the plane"
+}
