@@ -119,7 +119,7 @@ fn Matrix.transposed(self) -> Matrix {
   }
 }
 
-fn Matrix.times_sign(self, number: Integer) -> Matrix {
+pub fn Matrix.times_sign(self, number: Integer) -> Matrix {
   claim result.value() == algebra.scale_rows(@value(), algebra.sign(number.value()))
 
   if sign_of(number) < 0 {

@@ -1,5 +1,5 @@
 // Maps that are made from the entries of a matrix.
-import perspective { Homography, Line, MatrixError, Segment, Window, point }
+import perspective { Homography, Line, MatrixError, Point, Segment, Window, point }
 import ../helpers { square }
 
 type Rows = [[F64; 3]; 3]
@@ -14,6 +14,10 @@ fn times(rows: Rows, factor: F64) -> Rows {
   }
 
   scaled
+}
+
+fn is_near(image: Point?, expected: Point, within: F64) -> Bool {
+  image is some(at) and (at - expected).length() < within
 }
 
 test "a matrix gives the same map as corners that it matches, and comes back out" {
@@ -36,6 +40,33 @@ test "a negated matrix has the other side in front" {
   expect map.map_point(point(2, 1)) is none and map.map_point(point(-2, 0)) == point(24, 0)
 }
 
+test "a visible point is in front, whatever the matrix's sign" {
+  rows = times(tilt, each(1, -1))
+  expect Homography.from_matrix(rows, point(2, 1)) == Homography.from_matrix(tilt)
+  expect Homography.from_matrix(rows, point(-2, 0)) == Homography.from_matrix(times(tilt, -1))
+}
+
+test "another library's matrix needs a visible point if the origin is beyond the horizon" {
+  rows: Rows = [[-2.1, -1.05, 945], [0, -5.94, 1782], [0, -0.01, 1]]
+  map = Homography.from_matrix(rows, visible: point(400, 400))
+  expect is_near(map.map_point(point(400, 400)), point(105, 198), 1e-9)
+  expect is_near(map.map_point(point(600, 500)), point(210, 297), 1e-9)
+  expect map.map_point(point(400, 50)) is none
+  expect Homography.from_matrix(rows).map_point(point(400, 400)) is none
+}
+
+test "a visible point's side is found exactly" {
+  // In floats, the first weight would round to 0, the second underflow, and the third be a NaN.
+  (bottom, at) = each(
+    ([0.0, -0.01, 1.0], point(0, 100)),
+    ([0.0, -1e-300, 0.0], point(0, 1e-300)),
+    ([1e300, -2e300, 1.0], point(1e300, 1e300)),
+  )
+
+  rows: Rows = [[1, 0, 0], [0, 0, 1], bottom]
+  expect Homography.from_matrix(rows, at) == Homography.from_matrix(times(rows, -1))
+}
+
 test "a map far from the origin survives being saved and loaded" {
   field = [
     point(500_000, 5_400_000),
@@ -47,13 +78,13 @@ test "a map far from the origin survives being saved and loaded" {
   pixels = [point(421, 299), point(959, 301), point(961, 900), point(19, 901)]
   loaded = Homography.from_matrix(Homography.between(field, pixels).matrix())
   for index, corner in field {
-    expect loaded.map_point(corner) is some(at) and (at - pixels[index]).length() < 1e-6
+    expect is_near(loaded.map_point(corner), pixels[index], 1e-6)
   }
 }
 
 test "entries may differ in size by any amount" {
   map = Homography.from_matrix([[1e300, 0, 0], [0, 1e-300, 0], [0, 0, 1]])
-  expect map.map_point(point(1e-300, 1e300)) is some(at) and (at - point(1, 1)).length() < 1e-9
+  expect is_near(map.map_point(point(1e-300, 1e300)), point(1, 1), 1e-9)
 }
 
 test "a matrix that swaps the axes is mirrored, and has no horizon" {
@@ -86,6 +117,19 @@ test "the first entry that isn't finite is named, going row by row" {
     and (row, column) == (first / 3, first % 3)
 }
 
+test "a point that isn't finite is named after any such entry, and before any other fault" {
+  bad = each(point(F64.nan(), 0), point(0, -F64.infinity()))
+  expect Homography.from_matrix(
+    [[12, 0, 0], [0, 12, F64.infinity()], [F64.nan(), 0, 1]],
+    bad,
+  ) fails :not_finite(1, 2)
+  expect Homography.from_matrix(times(tilt, each(1, 0)), bad) fails :point_not_finite
+}
+
+test "a visible point on the horizon is refused" {
+  expect Homography.from_matrix(times(tilt, each(1, -1)), point(-1, 5)) fails :point_on_horizon
+}
+
 test "a matrix with no inverse is refused" {
   rows: Rows = each(
     [[0, 0, 0], [0, 0, 0], [0, 0, 0]],
@@ -95,7 +139,7 @@ test "a matrix with no inverse is refused" {
     [[1e300, 0.1, 5e-324], [0, 1, 0], [1e300, 0.1, 5e-324]],
   )
 
-  expect Homography.from_matrix(rows) fails :no_inverse
+  expect Homography.from_matrix(rows, each(none, some(point(2, 1)))) fails :no_inverse
 }
 
 test "a matrix that's one rounding step from having no inverse is taken as given" {
@@ -107,4 +151,6 @@ test "a matrix that's one rounding step from having no inverse is taken as given
 test "the messages say what's wrong with a matrix" {
   expect "{MatrixError.not_finite(1, 2)}" == "the entry at row 1, column 2 is NaN or infinite"
   expect "{MatrixError.no_inverse}" == "the matrix has no inverse, so it would flatten the plane"
+  expect "{MatrixError.point_not_finite}" == "the visible point is NaN or infinite"
+  expect "{MatrixError.point_on_horizon}" == "the visible point is on the matrix's horizon"
 }
