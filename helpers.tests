@@ -36,6 +36,21 @@ pub fn random_point(edit rng: random.Rng, reach: F64) -> Point {
   point(rng.float() * 2 - 1, rng.float() * 2 - 1) * reach
 }
 
+pub type Rows = [[F64; 3]; 3]
+
+pub fn random_rows(draw: fn() -> F64) -> Rows {
+  [[draw(), draw(), draw()], [draw(), draw(), draw()], [draw(), draw(), draw()]]
+}
+
+pub fn times(rows: Rows, factor: F64) -> Rows {
+  var scaled = rows
+  for edit row in scaled {
+    for edit entry in row { entry *= factor }
+  }
+
+  scaled
+}
+
 // How many times an outline goes around a point, with one direction counting as negative.
 pub fn winding(polygon: [Point], at: Point) -> Int {
   var total = 0

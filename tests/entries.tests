@@ -1,20 +1,10 @@
 // Maps that are made from the entries of a matrix.
 import perspective { Homography, Line, MatrixError, Point, Segment, Window, point }
-import ../helpers { square }
-
-type Rows = [[F64; 3]; 3]
+import random
+import ../helpers { Rows, random_corners, square, times }
 
 // This takes (x, y) to (12x, 12y) / (1 + x), so its horizon is x = -1.
 const tilt: Rows = [[12, 0, 0], [0, 12, 0], [1, 0, 1]]
-
-fn times(rows: Rows, factor: F64) -> Rows {
-  var scaled = rows
-  for edit row in scaled {
-    for edit entry in row { entry *= factor }
-  }
-
-  scaled
-}
 
 fn is_near(image: Point?, expected: Point, within: F64) -> Bool {
   image is some(at) and (at - expected).length() < within
@@ -79,6 +69,15 @@ test "a map far from the origin survives being saved and loaded" {
   loaded = Homography.from_matrix(Homography.between(field, pixels).matrix())
   for index, corner in field {
     expect is_near(loaded.map_point(corner), pixels[index], 1e-6)
+  }
+}
+
+test "a loaded map is close to the saved one, and has the same side in front" (seed: u32) {
+  var rng = random.new(seed)
+  (source, target) = (random_corners(edit rng), random_corners(edit rng))
+  loaded = Homography.from_matrix(Homography.between(source, target).matrix())
+  for index, corner in source {
+    expect is_near(loaded.map_point(corner), target[index], 1e-9)
   }
 }
 

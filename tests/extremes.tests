@@ -2,7 +2,7 @@
 // but it mustn't panic, or return a NaN or an infinity.
 import perspective { Homography, Line, NumberError, Pair, Point, Segment, Window, point }
 import random
-import ../helpers { four, noisy_pairs }
+import ../helpers { four, noisy_pairs, random_rows }
 import ./fit_helpers { expect_truthful }
 
 const sizes = [0, 5e-324, 1e-300, 1e-100, 1e-9, 0.1, 1, 3, 1e16, 1e100, 1e300, F64.max_value()]
@@ -19,6 +19,35 @@ fn unless_too_large<E>(check: fn() fails NumberError | E) fails NumberError | E 
   check() catch NumberError.too_large {}
 }
 
+fn expect_finite_answers(map: Homography, spot: Point, edit rng: random.Rng) {
+  window = Window(point(-2, -1e-200), extreme_point(edit rng))
+  polygon = four(_ => extreme_point(edit rng))
+  expect map.map_polygon(polygon, window).pieces().all(piece => piece.all(at => at.is_finite()))
+  expect map.map_polygon_within(polygon, window)
+    .pieces()
+    .all(piece => piece.all(at => window.has(at)))
+
+  segment = Segment { from: polygon[0], to: polygon[1] }
+  if map.map_segment_within(segment, window) is some(part) {
+    expect window.has(part.from) and window.has(part.to)
+  }
+
+  unless_too_large(() => if map.map_segment(segment) is (:from_start(ray) | :from_end(ray)) {
+    expect ray.from.is_finite() and ray.direction.length().is_near(1, 1e-15)
+  })
+
+  unless_too_large(() => {
+    line = Line { through: polygon[0], direction: point(1, polygon[1].y) }
+    if map.map_line(line) is (:whole(image) | :ends_at(image, _) | :starts_at(image, _)) {
+      expect image.through.is_finite() and image.direction.length().is_near(1, 1e-15)
+    }
+  })
+
+  unless_too_large(() => if map.magnification(spot) is some(zoom) {
+    expect zoom.area.is_finite() and zoom.most.is_finite() and 0 <= zoom.least <= zoom.most
+  })
+}
+
 test "extreme maps give finite answers for extreme shapes" {
   var rng = random.new(1), accepted = 0
   while accepted < 60 {
@@ -26,33 +55,22 @@ test "extreme maps give finite answers for extreme shapes" {
     map = Homography.between(source, target) catch _ { continue }
     accepted += 1
     for index in 0..4 { expect map.map_point(source[index]) == target[index] }
+    expect_finite_answers(map, source[0], edit rng)
+  }
+}
 
-    window = Window(point(-2, -1e-200), extreme_point(edit rng))
-    polygon = four(_ => extreme_point(edit rng))
-    expect map.map_polygon(polygon, window).pieces().all(piece => piece.all(at => at.is_finite()))
-    expect map.map_polygon_within(polygon, window)
-      .pieces()
-      .all(piece => piece.all(at => window.has(at)))
-
-    segment = Segment { from: polygon[0], to: polygon[1] }
-    if map.map_segment_within(segment, window) is some(part) {
-      expect window.has(part.from) and window.has(part.to)
+test "maps from extreme matrices give finite answers, and invert and compose" {
+  var rng = random.new(4), accepted = 0, last = Homography.identity()
+  while accepted < 60 {
+    rows = random_rows(() => extreme_number(edit rng))
+    map = Homography.from_matrix(rows) catch :no_inverse { continue }
+    accepted += 1
+    expect map.then(map.inverse()) == Homography.identity()
+    for one in [map, map.inverse(), last.then(map)] {
+      expect_finite_answers(one, extreme_point(edit rng), edit rng)
     }
 
-    unless_too_large(() => if map.map_segment(segment) is (:from_start(ray) | :from_end(ray)) {
-      expect ray.from.is_finite() and ray.direction.length().is_near(1, 1e-15)
-    })
-
-    unless_too_large(() => {
-      line = Line { through: polygon[0], direction: point(1, polygon[1].y) }
-      if map.map_line(line) is (:whole(image) | :ends_at(image, _) | :starts_at(image, _)) {
-        expect image.through.is_finite() and image.direction.length().is_near(1, 1e-15)
-      }
-    })
-
-    unless_too_large(() => if map.magnification(source[0]) is some(zoom) {
-      expect zoom.area.is_finite() and zoom.most.is_finite() and 0 <= zoom.least <= zoom.most
-    })
+    last = map
   }
 }
 
