@@ -23,6 +23,42 @@ pub MatrixError is Shown {
 // libraries lose that sign, so if a `visible` source point is given, the front is its side instead.
 pub fn Homography.from_matrix(rows: [[F64; 3]; 3], visible: Point? = none) -> Homography
     fails MatrixError {
+  spec are_finite = every row in 0..3 {
+    every column in 0..3 { rows[row][column].is_finite() }
+  }
+
+  claim (fails :not_finite(_, _)) == not are_finite
+  claim if fails :not_finite(row, column) { is_first_bad_entry(rows, row, column) }
+  claim (fails :point_not_finite) == (are_finite and visible is some(at) and not at.is_finite())
+
+  claim if are_finite and visible is none {
+    given = Matrix.of_floats(rows).value()
+    if is_invertible(given) {
+      succeeds and maps.is_multiple(given, result.exact.value())
+    } else {
+      fails :no_inverse
+    }
+  }
+
+  claim if are_finite and visible is some(at) and Vector.of_point(at) returns spot {
+    given = Matrix.of_floats(rows).value()
+    weight = algebra.dot(given.w, spot.value())
+    if not is_invertible(given) {
+      fails :no_inverse
+    } else if weight == 0 {
+      fails :point_on_horizon
+    } else {
+      succeeds and maps.is_multiple(algebra.scale_rows(given, weight.sign()), result.exact.value())
+    }
+  }
+
+  // The caller's own point is never hidden, and the map is never treated as rounded.
+  claim if succeeds and visible is some(at) and Vector.of_point(at) returns spot {
+    result.is_in_front(spot)
+  }
+
+  claim if succeeds { not result.is_rounded }
+
   for row, entries in rows {
     if entries.find_where(entry => not entry.is_finite()) is some(column) {
       fail :not_finite(row, column)
@@ -34,7 +70,20 @@ pub fn Homography.from_matrix(rows: [[F64; 3]; 3], visible: Point? = none) -> Ho
   if matrix.determinant().is_zero() { fail :no_inverse }
 
   at = visible else return Homography.of(matrix)
-  weight = matrix.w.dot(Vector.of_point(at) catch _ { panic("the point is finite") })
+  spot = Vector.of_point(at) catch _ { panic("the point is finite") }
+  weight = matrix.w.dot(spot)
   if weight.is_zero() { fail :point_on_horizon }
-  Homography.of(matrix.times_sign(weight))
+  map = Homography.of(matrix.times_sign(weight))
+  proof maps.facing_puts_in_front(matrix.value(), map.exact.value(), spot.value())
+  map
+}
+
+spec fn is_first_bad_entry(rows: [[F64; 3]; 3], row: Int, column: Int) -> Bool {
+  0 <= row < 3
+    and 0 <= column < 3
+    and not rows[row][column].is_finite()
+    and (every above in 0..row {
+      every across in 0..3 { rows[above][across].is_finite() }
+    })
+    and every left in 0..column { rows[row][left].is_finite() }
 }

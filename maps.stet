@@ -77,6 +77,19 @@ proof fn scaled_lands_alike(image: Triple, target: Triple, factor: Int) {
   claim lands_on(scale(image, factor), target) == lands_on(image, target)
 }
 
+// A point that's off the horizon is in front, once the matrix is multiplied by its weight's sign.
+pub proof fn facing_puts_in_front(m: Rows, facing: Rows, at: Triple) {
+  spec weight = algebra.dot(m.w, at)
+  spec signed = scale_rows(m, algebra.sign(weight))
+
+  require weight != 0, is_multiple(signed, facing)
+
+  claim algebra.dot(facing.w, at) > 0
+
+  algebra.scaling_commutes(m, algebra.sign(weight), at)
+  multiples_land_alike(signed, facing, at, apply(signed, at))
+}
+
 pub proof fn multiples_take_alike(a: Rows, b: Rows, source: Quad, target: Quad) {
   require is_multiple(a, b), quads.takes(a, source, target)
 
