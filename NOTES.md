@@ -68,17 +68,17 @@
   two sets of the same size, the one with the smaller misses.
 - A pair has no miss, and is never kept, if its source point is on or beyond the horizon, or if no
   float holds its image or its miss.
-- Exactly four pairs give the map that their corners do. Once the tolerance is valid, they're refused
-  for the fault that their corners are. So a source in a line is reported before a NaN in the target,
-  though with five pairs the NaN comes first.
+- Exactly four pairs give the map that their corners do. Once the tolerance is valid, they're
+  refused for the fault that their corners are. So a source in a line is reported before a NaN in
+  the target, though with five pairs the NaN comes first.
 - A fit is refused for the first of these: fewer than four pairs, a tolerance that isn't a finite
   number above 0, a NaN or an infinity, a plane whose points are in a line but for one spot at most,
   and pairs that don't agree. With a tolerance and more than four pairs, it has to keep more than
   half, and five at least, and those mustn't be in a line.
 - A fit with no tolerance is also refused as not agreeing, if badly wrong pairs let the sum keep
   shrinking until the plane is flattened to a line. No map is least then.
-- A repeated pair counts each time, in the sum and toward "more than half, and five at least". So four
-  pairs and a copy of one always agree, if the four make a map.
+- A repeated pair counts each time, in the sum and toward "more than half, and five at least". So
+  four pairs and a copy of one always agree, if the four make a map.
 - A pair that isn't finite is named by its index, from 0. If both its points are bad, the source is
   named.
 - Points count as in a line, or as one spot, to the same 2^-50 as corners do.

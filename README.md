@@ -2,7 +2,8 @@
 
 A Stet package for the perspective mapping (homography) between two quadrilaterals, such as a page
 and its photo. It builds, inverts and composes maps, and carries points, lines and polygons across.
-It also fits a map to many pairs of points, and says which pairs are wrong.
+It also fits a map to many pairs of points, and says which pairs are wrong. A map can be
+saved as a matrix, and made from one.
 
 A map's *horizon* is the line in its source that it sends to infinity. The side with your four
 corners is *in front*. Nothing on the horizon or beyond it is ever given a position.
@@ -38,6 +39,7 @@ demo/main.stet is a longer example, which draws a tiled yard in perspective. Bui
 |-|-|
 | `Homography.between(source, target)` | The map that takes four corners to four others. |
 | `Homography.fit(pairs, tolerance)` | The map that best matches many pairs, with each one's miss. The tolerance is optional. |
+| `Homography.from_matrix(rows, visible)` | The map that a 3 by 3 matrix describes. The visible point is optional. |
 | `Homography.identity()`, `inverse()`, `then(next)` | The map that does nothing, that goes back, or that takes two steps. |
 | `map_point(at)` | A position, or none on or beyond the horizon. |
 | `map_segment(segment)` | A segment, a ray if it reaches the horizon, or `:hidden`. |
@@ -47,7 +49,7 @@ demo/main.stet is a longer example, which draws a tiled yard in perspective. Bui
 | `vanishing_point(direction)` | Where parallel lines meet in the target, or none if they stay parallel. |
 | `horizon()` | The horizon in the source. `inverse().horizon()` is the skyline in the target. |
 | `magnification(at)` | The local change in area, the most and the least stretch, and whether it's mirrored. |
-| `matrix()` | The 3 by 3 matrix, for a shader or another library. |
+| `matrix()` | The 3 by 3 matrix, rounded to floats, to save or for a shader or another library. |
 
 Trimmed pieces can be filled one at a time. But if the polygon crosses itself, fill them together as
 one path, since a piece may be a hole in another.
@@ -118,6 +120,64 @@ The same input always gives the same answer, but a larger set of pairs may agree
   and the fit gives the best that it reaches from 19 starts. If some targets are over 1e10 times
   further out than the rest, it may stop short.
 
+## Making a map from a matrix
+With rows (a, b, c), (d, e, f) and (g, h, i), the point (x, y) lands at ((ax + by + c) / w,
+(dx + ey + f) / w), where w is gx + hy + i. The front is where w is positive. The numbers are taken
+exactly as given, however large or small. `matrix()` has the same layout and keeps its sign, so it's
+all that you need to save a map and load it:
+
+```stet
+import io
+import json
+import local/perspective { Homography, point }
+
+fn main() {
+  photo = [point(300, 200), point(500, 200), point(600, 400), point(200, 400)]
+  page = [point(0, 0), point(210, 0), point(210, 297), point(0, 297)]
+  io.save("calibration.json", json.encode(Homography.between(photo, page).matrix()))
+
+  loaded = Homography.from_matrix(json.decode<[[F64; 3]; 3]>(io.read("calibration.json")))
+  if loaded.map_point(point(400, 300)) is some(at) {
+    Console.print("{at.x.to_fixed(6)}, {at.y.to_fixed(6)}")  // 105.000000, 198.000000
+  }
+}
+```
+
+**The matrix that `matrix()` gives is rounded to floats, so the loaded map is close to the saved
+one, but needn't be equal.** The difference grows near the horizon, and for shapes that are tiny
+beside their distance from the origin. A map that all but flattens the plane may round to a matrix
+with no inverse. An entry that's too small for a float becomes 0, and `matrix()` fails if one is too
+large.
+
+Other libraries scale the last entry to 1 whatever its sign, which can leave your picture beyond the
+horizon. So **with another library's matrix, give a source point that you can see.** That point is
+then in front, and the matrix's sign doesn't matter.
+
+```stet
+import local/perspective { Homography, point }
+
+fn main() {
+  // Another library gave this for a photo of a page, and (400, 400) is on the page.
+  rows: [[F64; 3]; 3] = [[-2.1, -1.05, 945], [0, -5.94, 1782], [0, -0.01, 1]]
+  flatten = Homography.from_matrix(rows, visible: point(400, 400))
+
+  if flatten.map_point(point(600, 500)) is some(at) {
+    Console.print("{at.x.round()}, {at.y.round()}")  // 210, 297
+  }
+
+  if flatten.map_point(point(400, 50)) is none { Console.print("beyond the horizon") }
+}
+```
+
+It fails with the first `MatrixError` that applies:
+
+| Error | Why |
+|-|-|
+| `:not_finite(row, column)` | This is the first entry that's a NaN or an infinity, going row by row and counting from 0. |
+| `:point_not_finite` | The visible point has a NaN or an infinity. |
+| `:no_inverse` | The determinant is exactly 0, so the matrix would flatten the plane to a line or a spot. |
+| `:point_on_horizon` | w is exactly 0 at the visible point, so neither sign puts it in front. |
+
 ## Accuracy and speed
 A map is held exactly, in big integers, so there's no tolerance to choose. Corners land exactly on
 their matches, and every mapped position is one of the two floats next to the true one. The
@@ -142,6 +202,10 @@ that return, and assume the claims of `big` and std.
   2^-50 of their size of a line, and they don't fold. Its map takes each corner to its match, in
   front of the horizon. A refusal names corners that have that fault, and a fold is only refused if
   no map could match the corners.
+- **Matrices.** `from_matrix` refuses for the four reasons above, in that order, and only when they
+  apply, and names the first entry that isn't finite. Otherwise its map is a positive multiple of
+  the matrix, which is negated first if w is negative at the visible point. That point is in front
+  of the horizon. That the integers match the nine floats is only tested.
 - **Lines.** Every map keeps three points of a line in a line.
 - **The inverse.** Every map has one, even after rounding. If a map takes one point to another,
   `inverse()` takes it back.
@@ -173,7 +237,8 @@ that return, and assume the claims of `big` and std.
 ## What's checked on every call
 These panic if they're false:
 - The common factor that's divided out of a matrix does divide every entry. The proofs about
-  corners, the inverse and composing rest on this check, since `big` doesn't prove its `gcd`.
+  corners, matrices, the inverse and composing rest on this check, since `big` doesn't prove its
+  `gcd`.
 - Each trimmed vertex is in front of the horizon.
 
 A fit of more than four pairs is refused unless these are true, and it's proved that none skips them:
@@ -184,6 +249,9 @@ A fit of more than four pairs is refused unless these are true, and it's proved 
 - Converting to and from floats, the accuracy of the shortcut's positions, and that no answer is a
   NaN or an infinity. Refusals and mapped points are compared with an independent model.
 - Which fault is reported, if corners have several.
+- Maps from matrices: that a point lands where the nine floats say, which is compared with the
+  formula over the whole range of floats, that a positive multiple gives an equal map, and that a
+  loaded map is close to the saved one.
 - That a chain stays short, and that a rounded one gives the exact one's points and shapes, on its
   horizon and on a window's edges too.
 - Trimming: that the pieces stay in the window, cover what the polygon did, come apart where they

@@ -31,3 +31,14 @@ stet prove
 # The second is its fit.
 example 2 > src/main.stet
 stet prove
+
+# The others make maps from matrices, and have to print what their comments say.
+example 3 > src/main.stet
+stet needs src/main.stet --fix  # This lets the program save its file.
+stet prove
+test "$(stet run src/main.stet)" = "105.000000, 198.000000"
+
+example 4 > src/main.stet
+stet prove
+test "$(stet run src/main.stet)" = "210, 297
+beyond the horizon"
