@@ -87,6 +87,8 @@ pub proof fn facing_puts_in_front(m: Rows, facing: Rows, at: Triple) {
   claim algebra.dot(facing.w, at) > 0
 
   algebra.scaling_commutes(m, algebra.sign(weight), at)
+
+  // The point lands on its own image, which takes a positive weight, and multiples agree on that.
   multiples_land_alike(signed, facing, at, apply(signed, at))
 }
 
