@@ -193,43 +193,43 @@ A fit of eight pairs takes about a millisecond, and one of a thousand about 40 m
 40% of them wrong, take about 0.2 s, which bench/fit.stet measures, and a million about 30 s.
 
 ## What's proved
-Apart from those about the shortcut, whole polygons and fits, the proofs are about the exact integers
-that floats are converted to. So they say where a map's matrix takes a point. That `map_point` returns
-that position as floats, and only fails if no float holds it, is only tested. The proofs cover calls
-that return, and assume the claims of `big` and std.
+The proofs cover calls that return, and assume the claims of `big` and std. A map is held in exact
+integers, and the first list is about those. **Converting your floats to them and back is only
+tested.** So it isn't proved that `map_point` returns the exact position as floats, or that it only
+fails if no float holds it.
 
-- **Corners.** `between` accepts corners exactly when they're finite, no three are within about
-  2^-50 of their size of a line, and they don't fold. Its map takes each corner to its match, in
-  front of the horizon. A refusal names corners that have that fault, and a fold is only refused if
-  no map could match the corners.
+- **Corners.** `between` accepts corners exactly when they're finite, no three are in a line (to
+  about 2^-50 of their size), and they don't fold. Its map takes each corner to its match, in front
+  of the horizon. A refusal names corners that have that fault, and a fold is only refused if no map
+  could match the corners.
 - **Matrices.** `from_matrix` refuses for the four reasons above, in that order, and only when they
-  apply, and names the first entry that isn't finite. Otherwise its map is a positive multiple of
-  the matrix, which is negated first if w is negative at the visible point. That point is in front
-  of the horizon. That the integers match the nine floats is only tested.
-- **Lines.** Every map keeps three points of a line in a line.
+  apply, and names the first entry that isn't finite. Otherwise its map is the one that the matrix
+  describes. If you give a visible point, that point's side of the horizon is the front.
+- **Straight lines.** Every map keeps three points of a line in a line.
 - **The inverse.** Every map has one, even after rounding. If a map takes one point to another,
   `inverse()` takes it back.
-- **Composing.** If the product's entries fit in 4,096 bits, `then` takes a point where the two
-  steps would. Otherwise its matrix, followed by the product's inverse, is the identity to one part
-  in 2^4092. That bound is for one call, and errors can grow along a chain.
-- **The horizon, in exact arithmetic.** `magnification`, and `map_point` when it doesn't take its
-  float shortcut, never answer for a point on or beyond the map's horizon. They never return none
-  for one in front of it, unless the map was rounded. For a rounded map, that's only tested, and the
-  horizon is the rounded one. A composed map's horizon is its own, and not those of its steps.
-- **The horizon, in the shortcut.** It uses floats that were made from the same map, and only picks
-  a side if their sum is on that side by a billionth of its terms. *The proof stops there.* That
-  this margin covers the rounding, which is a million times smaller, is argued in quick.stet and
-  tested.
+- **Composing.** `then` takes a point where the two steps would, if the composed map's entries fit in
+  4,096 bits. Otherwise it may be rounded, by one part in 2^4092 at most. That bound is for one call,
+  and errors can grow along a chain.
+- **The horizon.** `magnification` never answers for a point on or beyond the map's horizon, and
+  never returns none for one in front. `map_point` does the same, unless a float estimate puts the
+  point on one side by a wide margin, as it does for most points. **That the estimate picks the right
+  side is only tested,** and argued in quick.stet. For a rounded or a fitted map, it's also only
+  tested that a point in front never gets none. A composed map's horizon is its own, after any
+  rounding, and not those of its steps.
+- **Trimming.** When a polygon or a segment is cut along lines, every vertex that's left is inside
+  all of them. That those lines are your window's edges, and that nothing is lost, is only tested.
+
+These are about the floats that you're given:
+
 - **Whole polygons.** If `map_point` gives every vertex a position, `map_polygon` returns just those
   positions, with the same count and order. So does `map_polygon_within`, if they're all in the
   window. No other polygon is called `:whole`.
-- **Cutting.** Each vertex that's left after a polygon or a segment is cut is inside every line that
-  it was cut along. That those lines are the window's edges, and that nothing is lost, is only
-  tested.
-- **A fit's report.** It has an entry for each pair, in order. Each miss is the `hypot` from what the
-  fit's map gives by `map_point` to the pair's target, or none if there's no such position or the
-  distance isn't finite. A pair is kept exactly when it has a miss, and that's within any tolerance.
-  So `map_point` gives every kept pair a position.
+- **A fit's report is true of its map.** It has an entry for each pair, in order. Each miss is the
+  distance from where `map_point` takes the pair's source to its target, or none if there's no such
+  position or the distance isn't finite. A pair is kept exactly when it has a miss, and that miss is
+  within the tolerance, if you gave one. **Nothing proves that the map is a good one, or that the
+  pairs left out are wrong.**
 - **A fit's refusals.** Too few pairs, a bad tolerance and a NaN or an infinity are refused in that
   order, and only when they apply, and the first pair that isn't finite is named with its plane. Four
   pairs get `between`'s map or its refusal. Nothing proves that more than four are ever accepted.
@@ -242,7 +242,8 @@ These panic if they're false:
 - Each trimmed vertex is in front of the horizon.
 
 A fit of more than four pairs is refused unless these are true, and it's proved that none skips them:
-- Its matrix has an inverse, so what's proved above of every map holds for it too.
+- Its matrix has an inverse, so what's proved above of every map holds for it too. A map that all but
+  flattens the plane still passes this check.
 - With no tolerance, it keeps every pair. With one, it keeps more than half, and five at least.
 
 ## What's only tested
