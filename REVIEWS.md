@@ -87,3 +87,57 @@ fits where the far row was 100 times smaller, 1% at 50 times, and under 0.1% at 
   rows (0.1, 0.2, 0.3), (0.4, 0.5, 0.6), (0.7, 0.8, 0.9), which are flat as written, are accepted.
   README.md's matrix from another library has its horizon at y = 100 as written, but takes (400,100)
   to (1920, -5.7e19).
+
+## 2027-01-07, of eeeedf6
+The code is the same as in the review above, so this one looked elsewhere, through a program that
+imports the package:
+- 60,000 sets of corners in decimals, survey coordinates and degrees, against exact fractions, with
+  each refusal's wording. Also 17,000 fits whose points are in a line, or only just not.
+- 3,000 polygons off the grid, some crossing themselves, under exact, rounded and fitted maps. Also
+  180,000 mazes that touch themselves, shapes with under three vertices, and one with a million (10 s).
+- Two chains of 100,000 maps, each in under a minute, and the package's own tests as JavaScript.
+- About 100,000 fits whose wrong pairs have a pattern: copies, placeholders, one target for many
+  sources, a rival map, extra digits and points beyond the horizon. Also the same pairs in another
+  order and in other units, and up to 50,000 pairs at tolerances from 1e-9 to 1e6, each in under 5 s.
+
+One new bug was found, in fitting. The two above are still open.
+
+### Bug 3: copies of one wrong pair make a fit refuse a good majority
+NOTES.md says that pairs may repeat, and that "as many are kept as can be found to agree". README.md
+says that with up to 12 pairs "every set that's large enough is tried". Unlike bug 2, this doesn't take
+a steep view or marks in two rows. The tolerance is 3 in each case.
+
+1. **Seven good pairs of twelve are refused.**
+   - Good, from README.md's pitch: (0,0) → (421,299), (52.5,0) → (959,301), (52.5,68) → (961,900),
+     (0,68) → (19,901), (16.5,13.84) → (555,378), (16.5,54.16) → (399,714), (11,34) → (418,520).
+   - Wrong, five times over: (2,11) → (1110,530).
+   - Right: the seven are kept, with a root mean square of 1.033. They're more than half, their own
+     fit misses none by over 1.570, and it misses the wrong pair by 727. That's the answer with one
+     to four copies.
+   - Seen: `:disagree`. It's the same with the copies first, and at tolerances of 2, 5, 10, 20 and 50.
+2. **It happens with more than 12 pairs too.** Take those seven and (52.5,34) → (960,518), with six
+   copies of (1,40) → (1440,830).
+   - Right: the eight are kept, with a root mean square of 1.007, as they are with five copies.
+   - Seen: `:disagree`.
+3. **The copies may be rows that were never filled in.**
+   - Good: (378,82) → (-236,355), (538,83) → (-207,383), (738,530) → (273,869), (413,987) → (226,824),
+     (512,42) → (-264,326), (502,604) → (145,741), (704,952) → (379,977).
+   - Wrong, five times over: (0,0) → (0,0).
+   - Right: the seven are kept, with a root mean square of 0.287, as they are with four copies.
+   - Seen: `:disagree`.
+
+It was only seen where the copies were one or two fewer than the good pairs. With the pitch, about 7%
+of random wrong pairs were then refused. Nearly all the rest gave a wrong map, as in the next item.
+
+### For the owner to decide
+- **A wrong pair that's listed twice can win, and the fit then looks perfect.** This follows from "a
+  repeated pair counts each time", since the copies and any three good pairs that don't fold with them
+  match exactly. Take the first five pairs of bug 3, a tolerance of 3, and (21,11) → (350,150). Listed
+  once, that pair is left out. Listed twice, it's kept, with a root mean square of 0, and two good
+  pairs are left out with misses of 1,805 and 411. About three in four random wrong pairs did so.
+  README.md doesn't tell callers to remove repeats.
+- **If most pairs are in a line, the search's limit gives a wrong map, and seldom a refusal.** README.md
+  only says that the few good pairs elsewhere "may not be found". With 1,000 good pairs along a line,
+  5 elsewhere, 500 wrong ones and a tolerance of 3, 92 fits of 100 kept fewer than the good ones, and
+  were over 50 px off in the middle of a 1,000 px picture, or gave it no position. One was refused.
+  With 100 along the line, 5 elsewhere and 80 wrong, no map was that far off.
