@@ -1,14 +1,7 @@
 # Notes
 
 ## Open questions about the spec
-- **Is a matrix with no inverse refused, though "any finite numbers will do"?** It's taken to be,
-  since it flattens the plane to a line or a spot, and rule 4 couldn't hold for it. That's only if
-  its determinant is exactly 0. One that's nearly flat is taken as given.
-- **What if the point that I can see is exactly on the matrix's horizon?** It's taken to be refused.
-  Neither sign puts it in front, and rule 3 gives it no position.
-- **Is a matrix with nothing in front accepted?** It's taken to be, since the front is where w is
-  positive. So a bottom row of (0, 0, -1), with no point, makes a map that gives no point a position.
-  The alternative is to refuse it, but then some composed maps couldn't be saved and loaded.
+There are none.
 
 ## Rules that must always hold
 1. Each of my four corners lands on its match, and straight lines stay straight.
@@ -87,3 +80,9 @@
 - A matrix is refused for the first of these: an entry that's a NaN or an infinity, a point that is,
   having no inverse, and a point on its horizon. The first bad entry, going row by row, is named by
   its row and column from 0.
+- A matrix only counts as having no inverse if its determinant is exactly 0. One that's nearly flat
+  is taken as given.
+- A visible point that's exactly on the matrix's horizon is refused, since neither sign puts it in
+  front.
+- A matrix with nothing in front is accepted, so that every composed map can be saved and loaded. A
+  bottom row of (0, 0, -1), with no visible point, makes a map that gives no point a position.
