@@ -1,6 +1,7 @@
 // Pairs that are listed more than once count as one.
-import perspective { Homography, point }
-import ../helpers { four, pair, pitch }
+import perspective { Homography, Pair, point }
+import random
+import ../helpers { four, noisy_pairs, pair, pitch, random_point }
 import ./fit_helpers { left_out, takes }
 
 test "a wrong pair that's listed twice doesn't beat five good ones" {
@@ -34,4 +35,43 @@ test "four pairs and a copy give the map of the four, but the copy isn't a fifth
   expect fit.map == Homography.between(four(i => pitch[i].source), four(i => pitch[i].target))
   expect fit.pairs.size == 5 and left_out(fit).is_empty()
   expect Homography.fit(pairs + [pair(21, 11, 350, 150)], 3.0) fails :disagree
+}
+
+test "pairs that differ by one float, in any of their numbers, count separately" {
+  near = 5e-324
+  fifth = each(pair(near, 0, 0, 0), pair(0, near, 0, 0), pair(0, 0, near, 0), pair(0, 0, 0, near))
+
+  corners = [pair(0, 0, 0, 0), pair(9, 0, 9, 0), pair(9, 9, 9, 9), pair(0, 9, 0, 9)].list()
+  expect left_out(Homography.fit(corners + [fifth, pair(3, 4, 90, 70)], 0.1)) == [5]
+}
+
+// The sizes run from too few pairs to more than every set is tried of. Whole numbers give ties and
+// zeros, and a copy may have the other zero, or come before its pair.
+test "listing pairs again, anywhere, changes nothing but the number of entries" (seed: u32) {
+  var rng = random.new(seed)
+  var pairs = noisy_pairs(edit rng, 3 + rng.below(13), 1)
+  for edit one in pairs[..rng.below(pairs.size / 2 + 1)] {
+    one.target = random_point(edit rng, 500)
+  }
+
+  if rng.chance(0.3) {
+    for edit one in pairs { one.source = (one.source * 2).map(x => x.round()) }
+  }
+
+  var longer = copy pairs
+  for _ in 0..=rng.below(10) {
+    again = pairs[rng.below(min(pairs.size, 3))]
+    source = again.source.map(x => if x == 0 { -x } else { x })
+    longer.insert(rng.below(longer.size + 1), Pair { ..again, source })
+  }
+
+  tolerance = [none, some(3.0), some(1.0), some(300.0)][rng.below(4)]
+  once = Homography.fit(pairs, tolerance) catch _ {
+    expect Homography.fit(longer, tolerance) fails _
+    return
+  }
+
+  fit = Homography.fit(longer, tolerance)
+  expect fit.map == once.map and fit.root_mean_square == once.root_mean_square
+  expect fit.pairs == longer.map(one => once.pairs[pairs.find(one) else panic("it's a copy")])
 }
