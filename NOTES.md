@@ -20,6 +20,7 @@ There are none.
 9. With a map that's made from a matrix, a point lands where the nine numbers say, as accurately as
    with any other map.
 10. Multiplying all nine by one positive number, with no rounding, gives an equal map.
+11. Listing a pair again never changes the map, the root mean square, any miss, or whether I'm refused.
 
 ## Other rules
 - A window is a rectangle in the target plane, such as the screen.
@@ -70,8 +71,10 @@ There are none.
   half, and five at least, and those mustn't be in a line.
 - A fit with no tolerance is also refused as not agreeing, if badly wrong pairs let the sum keep
   shrinking until the plane is flattened to a line. No map is least then.
-- A repeated pair counts each time, in the sum and toward "more than half, and five at least". So
-  four pairs and a copy of one always agree, if the four make a map.
+- Pairs that are equal in all four numbers count as one: in the sum, in the root mean square, in which
+  set is larger, toward "more than half, and five at least", and toward the twelve up to which every
+  set is tried. 0 equals -0. If only four pairs differ, I get their map, or else they don't agree.
+  Every other refusal is decided on the list as I gave it.
 - A pair that isn't finite is named by its index, from 0. If both its points are bad, the source is
   named.
 - Points count as in a line, or as one spot, to the same 2^-50 as corners do.

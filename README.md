@@ -95,7 +95,13 @@ fn main() {
 With no tolerance, every pair is kept. With one, a pair is kept exactly when its `miss` is at most
 the tolerance, and the map is the one that the kept pairs would give alone. A pair has no miss if its
 source point is on or beyond the horizon, or if no float holds its image or its miss. Exactly four
-pairs give the map that `between` does. A fit fails with the first `FitError` that applies:
+pairs give the map that `between` does.
+
+Pairs that are equal in all four numbers count as one, so listing a pair again only adds an entry to
+the report. If only four pairs differ, you get their map. **Pairs that differ at all count
+separately,** so two wrong clicks that are nearly the same can still outvote good ones.
+
+A fit fails with the first `FitError` that applies:
 
 | Error | Why |
 |-|-|
@@ -104,7 +110,7 @@ pairs give the map that `between` does. A fit fails with the first `FitError` th
 | `:corners(error)` | There are exactly four pairs, and `between` fails with this `CornerError`. |
 | `:not_finite(plane, index)` | This is the first pair with a NaN or an infinity, counting from 0. |
 | `:in_line(plane)` | That plane's points are all in a line, but for one spot at most. |
-| `:disagree` | No map was found. With a tolerance, it has to keep more than half of the pairs, and five at least, that aren't in a line. With none, badly wrong pairs can leave no best map short of flattening the plane. |
+| `:disagree` | No map was found. With a tolerance, it has to keep more than half of the different pairs, and five at least, that aren't in a line. With none, badly wrong pairs can leave no best map short of flattening the plane. |
 
 ### The limits of the search
 The same input always gives the same answer, but a larger set of pairs may agree than is found.
@@ -244,7 +250,8 @@ These panic if they're false:
 A fit of more than four pairs is refused unless these are true, and it's proved that none skips them:
 - Its matrix has an inverse, so what's proved above of every map holds for it too. A map that all but
   flattens the plane still passes this check.
-- With no tolerance, it keeps every pair. With one, it keeps more than half, and five at least.
+- With no tolerance, it keeps every pair. With one, it keeps more than half of the different pairs,
+  and five at least, unless only four differ.
 
 ## What's only tested
 - Converting to and from floats, the accuracy of the shortcut's positions, and that no answer is a

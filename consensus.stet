@@ -94,7 +94,7 @@ fn Search.try_draws(edit self, draws: Int, last_round: Int) {
   }
 }
 
-// If most of the pairs are in a line or repeated, four random ones seldom make a map. So when
+// If most of the pairs are in a line or at one spot, four random ones seldom make a map. So when
 // `is_spread` is set, each is the one of several that's furthest out of line with those before it.
 fn draw_four(pairs: [Pair], is_spread: Bool, edit rng: random.Rng) -> List<Pair> {
   var four = List<Pair>()

@@ -4,7 +4,7 @@ part of perspective
 
 pub data Fit {
   map: Homography,
-  root_mean_square: F64,  // This is of the kept pairs' misses.
+  root_mean_square: F64,  // This is of the kept pairs' misses, with copies counted once.
   pairs: List<PairFit>,   // There's one for each pair, in the same order.
 }
 
@@ -14,13 +14,19 @@ pub data PairFit { miss: F64?, is_kept: Bool }
 
 // Returns the map that makes the sum of the kept pairs' squared misses least. With no tolerance,
 // every pair is kept, and with one, just those that this map misses by no more than that. Misses
-// are measured in the target, so that's where clicked or measured points belong.
+// are measured in the target, so that's where clicked or measured points belong. Pairs that
+// are equal in all four numbers count as one.
 pub fn Homography.fit(pairs: [Pair], tolerance: F64? = none) -> Fit fails FitError {
   spec is_valid = tolerance is none or (tolerance is some(most) and most.is_finite() and most > 0)
 
   claim if succeeds { result.is_true_of(pairs, tolerance) }
   claim if succeeds and pairs.size > 4 {
-    if tolerance is none { result.pairs.all(one => one.is_kept) } else { result.keeps_enough() }
+    different = pair_lists.different(pairs)
+    if tolerance is none {
+      result.pairs.all(one => one.is_kept)
+    } else {
+      different.size <= 4 or result.map.keeps_enough(different, tolerance)
+    }
   }
 
   // No pair is kept unless a caller could map it, and no miss is a NaN or an infinity.
@@ -55,30 +61,47 @@ pub fn Homography.fit(pairs: [Pair], tolerance: F64? = none) -> Fit fails FitErr
   }
 
   pair_lists.check(pairs)
-  if least_squares(pairs) is some(map) {
-    fit = Fit.of(map, pairs, tolerance)
-    if fit.pairs.all(one => one.is_kept) { return fit }
+  found = fit_different(pair_lists.different(pairs), tolerance) else fail :disagree
+  fit = Fit { ..Fit.of(found.map, pairs, tolerance), root_mean_square: found.root_mean_square }
+  if tolerance is none and not fit.is_all_kept() { panic("a copy is kept if its pair is") }
+  fit
+}
+
+// Fits pairs that are all different. Nothing from here on sees a copy.
+fn fit_different(pairs: [Pair], tolerance: F64?) -> Fit? {
+  claim if result is some(fit) and pairs.size > 4 { fit.map.keeps_enough(pairs, tolerance) }
+
+  if pairs is [a, b, c, d] {
+    return Fit.of(between_pairs(a, b, c, d) catch _ { return none }, pairs, tolerance)
   }
 
-  largest_agreement(pairs, tolerance else fail :disagree) else fail :disagree
+  if least_squares(pairs) is some(map) {
+    fit = Fit.of(map, pairs, tolerance)
+    if fit.is_all_kept() { return fit }
+  }
+
+  largest_agreement(pairs, try tolerance)
 }
 
 // Whether each pair has the miss that the map gives it, and is kept just if that's within the
 // tolerance.
 spec fn Fit.is_true_of(self, pairs: [Pair], tolerance: F64?) -> Bool {
   @pairs.size == pairs.size and every index, one in @pairs {
-    identical(one.miss, @map.miss(pairs[index]))
-      and one.is_kept == match (one.miss, tolerance) {
-        (none, _) => false
-        (some(_), none) => true
-        (some(miss), some(most)) => miss <= most
-      }
+    identical(one.miss, @map.miss(pairs[index])) and one.is_kept == is_within(one.miss, tolerance)
   }
 }
 
-spec fn Fit.keeps_enough(self) -> Bool {
-  kept = @pairs.count(one => one.is_kept)
-  kept >= 5 and 2 * kept > @pairs.size
+spec fn is_within(miss: F64?, tolerance: F64?) -> Bool {
+  match (miss, tolerance) {
+    (none, _) => false
+    (some(_), none) => true
+    (some(size), some(most)) => size <= most
+  }
+}
+
+spec fn Homography.keeps_enough(self, pairs: [Pair], tolerance: F64?) -> Bool {
+  kept = pairs.count(pair => is_within(@miss(pair), tolerance))
+  kept >= 5 and 2 * kept > pairs.size
 }
 
 // The first set that the search proposes nearly always holds up, and at once. It may not if a miss
@@ -87,7 +110,7 @@ const most_proposals = 16
 const most_refits = 8
 
 fn largest_agreement(pairs: [Pair], tolerance: F64) -> Fit? {
-  claim if result is some(fit) { fit.is_true_of(pairs, tolerance) and fit.keeps_enough() }
+  claim if result is some(fit) { fit.map.keeps_enough(pairs, tolerance) }
 
   var best: Fit? = none
   for proposal in consensus.search(pairs, tolerance).first_items(most_proposals) {
@@ -103,7 +126,7 @@ fn largest_agreement(pairs: [Pair], tolerance: F64) -> Fit? {
 
 // Returns a fit that keeps exactly the pairs that its map was fitted to, starting from a proposal.
 fn confirmed(pairs: [Pair], tolerance: F64, proposal: [Bool]) -> Fit? {
-  claim if result is some(fit) { fit.is_true_of(pairs, tolerance) and fit.keeps_enough() }
+  claim if result is some(fit) { fit.map.keeps_enough(pairs, tolerance) }
 
   var is_kept = proposal.list()
   for _ in 0..most_refits {
@@ -111,18 +134,21 @@ fn confirmed(pairs: [Pair], tolerance: F64, proposal: [Bool]) -> Fit? {
     if pair_lists.plane_in_line(kept) is not none { return none }
     fit = Fit.of(try least_squares(kept), pairs, tolerance)
     if not consensus.is_enough(fit.kept_count(), pairs.size) { return none }
-    is_within = fit.pairs.map(one => one.is_kept)
-    if is_within == is_kept { return fit }
-    is_kept = is_within
+    next = fit.pairs.map(one => one.is_kept)
+    if next == is_kept { return fit }
+    is_kept = next
   }
 
   none
 }
 
+fn Fit.is_all_kept(self) -> Bool { @pairs.all(one => one.is_kept) }
+
 fn Fit.kept_count(self) -> Int { @pairs.count(one => one.is_kept) }
 
 fn Fit.of(take map: Homography, pairs: [Pair], tolerance: F64?) -> Fit {
   claim identical(result.map, map) and result.is_true_of(pairs, tolerance)
+  claim result.kept_count() == pairs.count(pair => is_within(map.miss(pair), tolerance))
 
   fits = pairs.map(pair => {
     miss = map.miss(pair)

@@ -31,6 +31,25 @@ pub FitError is Shown {
 
 pub fn Pair.is_finite(self) -> Bool { @source.is_finite() and @target.is_finite() }
 
+// Returns one of each pair, given that they're finite. They're sorted, since otherwise a copy that
+// came before its pair would change their order, and with it a fit's rounding and its draws.
+pub fn different(pairs: [Pair]) -> List<Pair> {
+  claim every pair in pairs { not pair.is_finite() or result.has(pair) }
+  claim every one in result {
+    any pair in pairs { identical(one, pair) }
+  }
+
+  claim if pairs.all(pair => pair.is_finite()) {
+    every later in 0..result.size {
+      every earlier in 0..later { result[earlier] != result[later] }
+    }
+  }
+
+  var sorted = pairs.sorted_by(one => (one.source.x, one.source.y, one.target.x, one.target.y))
+  sorted.dedup()
+  sorted
+}
+
 // Fails unless the pairs are finite, and are spread out in both planes.
 pub fn check(pairs: [Pair]) fails FitError {
   claim (fails :not_finite(_, _)) == pairs.any(pair => not pair.is_finite())

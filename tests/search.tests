@@ -51,17 +51,25 @@ test "many huge targets don't hide the pairs that agree" {
   expect left_out(Homography.fit(pairs, 3.0)) == List.filled_by(900, i => i)
 }
 
-test "the few pairs that pin the map down are found among many in a line, or repeated" {
-  is_line = each(true, false)
-  var pairs = List.filled_by(1000, i => {
-    x = if is_line { F64(i) } else { F64(i % 2) * 1000 }
-    pair(x, 0, 2 * x, if i % 3 == 0 { F64(50 + i) } else { 0.0 })
+// A third of the thousand are wrong, and three more pairs are off their line.
+fn mostly_along_a_line(place: fn(Int) -> F64) -> List<Pair> {
+  pairs = List.filled_by(1000, i => {
+    pair(place(i), 0, 2 * place(i), if i % 3 == 0 { F64(50 + i) } else { 0.0 })
   })
 
-  pairs.extend([pair(0, 500, 0, 1000), pair(900, 700, 1800, 1400), pair(400, -300, 800, -600)])
+  pairs + [pair(0, 500, 0, 1000), pair(900, 700, 1800, 1400), pair(400, -300, 800, -600)]
+}
+
+test "the few pairs that pin the map down are found among many in a line, or at two spots" {
+  is_line = each(true, false)
+  pairs = mostly_along_a_line(i => if is_line { F64(i) } else { F64(i % 2) * 1000 + F64(i) * 1e-9 })
   fit = Homography.fit(pairs, 0.5)
   expect left_out(fit) == List.filled_by(334, i => 3 * i)
   expect takes(fit.map, point(100, 100), point(200, 200))
+}
+
+test "copies of good pairs don't make a majority" {
+  expect Homography.fit(mostly_along_a_line(i => F64(i % 2) * 1000), 0.5) fails :disagree
 }
 
 test "a distant pair is kept, though the map of the others alone misses it by far" {
