@@ -1,5 +1,7 @@
 // What the tests of fits share.
-import perspective { Fit, Homography, Pair, Point }
+import perspective { Fit, Homography, Pair, Point, point }
+import random
+import ../helpers { random_point }
 
 pub fn takes(map: Homography, from: Point, to: Point) -> Bool {
   map.map_point(from) is some(at) and (at - to).max_abs_component() <= 0.002
@@ -18,6 +20,25 @@ pub fn with_targets_swapped(pairs: [Pair], one: Int, other: Int) -> List<Pair> {
   swapped[one].target = pairs[other].target
   swapped[other].target = pairs[one].target
   swapped
+}
+
+// Returns marks in a near row and a far row of a road, with two at least in each. The far row looks
+// `shrink` times smaller, and each target is off by up to `noise` both ways.
+pub fn road_pairs(edit rng: random.Rng, count: Size, shrink: F64, noise: F64) -> List<Pair> {
+  var places = List.filled_by(41, i => F64(i) / 2)
+  rng.shuffle(edit places)
+  near_count = 2 + rng.below(count - 3)
+  List.filled_by(count, index => {
+    x = places[index]
+    (y, scale, row) = if index < near_count { (0.0, 50.0, 1000.0) } else { (100.0, 50 / shrink, 300.0) }
+    Pair { source: point(x, y), target: point(960 + (x - 10) * scale, row) + random_point(edit rng, noise) }
+  })
+}
+
+// The same, but clicked to a whole pixel, with a far row that's 25 to 300 times smaller.
+pub fn road_clicks(edit rng: random.Rng, count: Size) -> List<Pair> {
+  shrink = [25.0, 100.0, 300.0][rng.below(3)]
+  road_pairs(edit rng, count, shrink, 1).map(one => Pair { ..one, target: one.target.map(x => x.round()) })
 }
 
 pub fn left_out(fit: Fit) -> List<Int> {

@@ -3,27 +3,35 @@
 import perspective { Homography, Pair, Point, point }
 import random
 import vectors { Vec3 }
-import ../helpers { noisy_pairs, pair, random_point }
+import ../helpers { noisy_pairs, pair, pitch, random_point }
+import ./fit_helpers { road_clicks, road_pairs, with_targets_swapped }
 
+// Each of those rows is a mix of three terms, so the misses are what's left of the targets once
+// those are taken out. Doing that one term at a time stays accurate for a steep map.
 fn least_sum(pairs: [Pair], horizon: Vec3<F64>) -> F64 {
   terms = pairs.map(one => Vec3.of(one.source, 1) / horizon.dot(Vec3.of(one.source, 1)))
-  var a = Vec3<F64>.zero(), b = a, c = a, to_x = a, to_y = a
-  for index, term in terms {
-    (a, b, c) = (a + term * term.x, b + term * term.y, c + term * term.z)
-    (to_x, to_y) = (to_x + term * pairs[index].target.x, to_y + term * pairs[index].target.y)
+  var basis = List<List<F64>>()
+  for column in [terms.map(term => term.z), terms.map(term => term.x), terms.map(term => term.y)] {
+    basis.push(without(without(column, basis), basis))
   }
 
-  [x_row, y_row] = [to_x, to_y].map(to => {
-    (b.cross(c) * to.x + c.cross(a) * to.y + a.cross(b) * to.z) / a.dot(b.cross(c))
-  }) else panic("there are two rows")
-
-  var sum = 0.0
-  for index, term in terms {
-    sum += (point(x_row.dot(term), y_row.dot(term)) - pairs[index].target).length_squared()
-  }
-
-  sum
+  [pairs.map(one => one.target.x), pairs.map(one => one.target.y)].sum(targets => {
+    misses = without(targets, basis)
+    dot(misses, misses)
+  })
 }
+
+fn without(values: [F64], basis: [List<F64>]) -> List<F64> {
+  var rest = copy values
+  for column in basis {
+    share = dot(rest, column) / dot(column, column)
+    for index, edit value in rest { value -= share * column[index] }
+  }
+
+  rest
+}
+
+fn dot(a: [F64], b: [F64]) -> F64 { List.filled_by(a.size, index => a[index] * b[index]).sum() }
 
 // Returns false if the pairs are refused.
 fn is_fitted_least(pairs: [Pair]) -> Bool {
@@ -41,6 +49,10 @@ fn is_fitted_least(pairs: [Pair]) -> Bool {
     expect least_sum(pairs, horizon + Vec3.of(nudge, 0)) >= sum * (1 - 1e-11)
   }
 
+  // If the plane has been flattened, it costs nothing to bring the horizon closer still.
+  is_close = pairs.any(one => horizon.dot(Vec3.of(one.source, 1)) > 2 * margin)
+  closer = horizon - Vec3 { x: 0, y: 0, z: margin / 20 }
+  expect not is_close or least_sum(pairs, closer) > sum * (1 + 1e-12)
   true
 }
 
@@ -75,6 +87,64 @@ test "the sum is least when the pairs are symmetric" {
   }
 
   expect fitted > 30
+}
+
+fn few_road_clicks(edit rng: random.Rng) -> List<Pair> {
+  pairs = road_clicks(edit rng, 5 + rng.below(3))
+  if rng.chance(0.5) { with_targets_swapped(pairs, 0, rng.below(pairs.size)) } else { pairs }
+}
+
+test "marks in two rows are refused unless the sum is least" {
+  var rng = random.new(4), fitted = 0
+  for _ in 0..400 {
+    if is_fitted_least(few_road_clicks(edit rng)) { fitted += 1 }
+  }
+
+  expect 200 < fitted < 350
+}
+
+// Turned, the rows are only straight to within rounding, which a flattened map could magnify.
+test "marks in two rows get the same answer when they're turned, or in survey coordinates" {
+  var rng = random.new(4)
+  offset = each(point(0.1, 0.3), point(500_000.1, 5_400_000.3))
+  for _ in 0..200 {
+    pairs = few_road_clicks(edit rng)
+    turned = pairs.map(one => Pair { ..one, source: one.source.rotate(point(0.6, 0.8)) + offset })
+    fit = Homography.fit(pairs) catch _ {
+      expect Homography.fit(turned) fails _
+      continue
+    }
+
+    expect Homography.fit(turned).root_mean_square.is_near(fit.root_mean_square, 1e-3)
+  }
+}
+
+test "a steep map is given, with the near row on either side" {
+  var rng = random.new(5)
+  (shrink, side) = (each(1e3, 1e6, 1e8, 1e10), each(0.0, 100.0))
+  for _ in 0..20 {
+    pairs = road_pairs(edit rng, 5 + rng.below(6), shrink, 0.1 / shrink)
+      .map(one => Pair { ..one, source: (one.source - point(0, side)).abs() })
+
+    // The map that made the pairs misses each by less than this.
+    expect Homography.fit(pairs).root_mean_square < 0.142 / shrink
+  }
+}
+
+// The far clicks are one above the other, so the best map puts them a thousandth of a pixel apart.
+test "a map that all but flattens the plane is given if its sum is least" {
+  near = [pair(9, 0, 910, 1000), pair(13, 0, 1110, 1001), pair(20, 0, 1460, 1001)].list()
+  expect is_fitted_least(near + [pair(2, 100, 959, 300), pair(6, 100, 959, 301)])
+}
+
+test "one huge target doesn't get the others a map that's far from least" {
+  size = 10.0.powi(each(9..21) * each(1, 15))
+  fit = Homography.fit(pitch + [pair(-20, 100, -size, size)]) catch :disagree {
+    expect size > 1e12
+    return
+  }
+
+  expect fit.root_mean_square.is_near(80.416, 0.1)
 }
 
 test "all but two of the pairs may be in a line" {
