@@ -174,8 +174,11 @@ fn Problem.is_flat(self, trial: Trial) -> Bool {
   not (trend.per_x.cross(trend.per_y).abs() > least_correlation)
 }
 
-// How a sum changes with a small tilt t, which is by 2 t · slope + t · (the curvature times t).
-data Model { slope: Point, xx: F64, xy: F64, yy: F64 }
+// How a sum changes with a small tilt, along two directions in which it changes independently.
+data Model { steepest: Parabola, flattest: Parabola }
+
+// A tilt of t times the direction changes the sum by 2 t × slope + t² × curvature.
+data Parabola { direction: Point, slope: F64, curvature: F64 }
 
 type Sum = true_misses | weighted
 
@@ -191,34 +194,57 @@ fn Problem.model(self, trial: Trial, sum: Sum) -> Model {
 
   x_trend = trial.frame.trend(index => levers[index] * points[index].x)
   y_trend = trial.frame.trend(index => levers[index] * points[index].y)
-  var model = Model { slope: Point.zero(), xx: 0, xy: 0, yy: 0 }
+  var slope = Point.zero(), xx = 0.0, xy = 0.0, yy = 0.0
   for index, at in points {
     (lever, error) = (levers[index], errors[index])
     (by_x, by_y) = (lever * at.x - x_trend.apply(at), lever * at.y - y_trend.apply(at))
     squared = if sum is :weighted { 0.0 } else { error.length_squared() }
-    model.slope += at * squared - point(error.dot(by_x), error.dot(by_y))
-    model.xx += by_x.dot(by_x) - squared * at.x * at.x
-    model.xy += by_x.dot(by_y) - squared * at.x * at.y
-    model.yy += by_y.dot(by_y) - squared * at.y * at.y
+    slope += at * squared - point(error.dot(by_x), error.dot(by_y))
+    xx += by_x.dot(by_x) - squared * at.x * at.x
+    xy += by_x.dot(by_y) - squared * at.x * at.y
+    yy += by_y.dot(by_y) - squared * at.y * at.y
+  }
+
+  var model = Model.of(slope, xx, xy, yy)
+
+  // For a steep map, the lesser curvature is lost in the rounding of those sums, so it gets its
+  // own.
+  if model.flattest.curvature.abs() < model.steepest.curvature * 1e-8 {
+    way = model.flattest.direction
+    model.flattest.curvature = 0
+    for index, at in points {
+      moved = levers[index] * way.dot(at) - x_trend.apply(at) * way.x - y_trend.apply(at) * way.y
+      squared = if sum is :weighted { 0.0 } else { errors[index].length_squared() }
+      model.flattest.curvature += moved.dot(moved) - squared * way.dot(at).powi(2)
+    }
   }
 
   model
 }
 
-fn Model.curvature(self, tilt: Point) -> F64 {
-  @xx * tilt.x * tilt.x + 2 * @xy * tilt.x * tilt.y + @yy * tilt.y * tilt.y
-}
-
-fn Model.gain(self, tilt: Point) -> F64 { -(2 * @slope.dot(tilt) + @curvature(tilt)) }
-
-// Adds up a step along each of the two directions in which the sum changes independently, given
-// its slope and its curvature there.
-fn Model.along_axes(self, step: fn(F64, F64) -> F64) -> Point {
-  half = (@xx - @yy) / 2
-  longer = half.abs() + half.hypot(@xy)
-  toward = if half >= 0 { point(longer, @xy) } else { point(@xy, longer) }
+// Takes the slope and the matrix of curvatures in the frame's own axes.
+fn Model.of(slope: Point, xx: F64, xy: F64, yy: F64) -> Model {
+  (mean, half) = ((xx + yy) / 2, (xx - yy) / 2)
+  gap = half.hypot(xy)
+  longer = half.abs() + gap
+  toward = if half >= 0 { point(longer, xy) } else { point(xy, longer) }
   first = if longer > 0 { (toward / longer).normalize_or_zero() } else { point(1, 0) }
   second = first.perpendicular()
-  first * step(@slope.dot(first), @curvature(first))
-    + second * step(@slope.dot(second), @curvature(second))
+  Model {
+    steepest: Parabola { direction: first, slope: slope.dot(first), curvature: mean + gap },
+    flattest: Parabola { direction: second, slope: slope.dot(second), curvature: mean - gap },
+  }
+}
+
+fn Model.gain(self, tilt: Point) -> F64 {
+  [@steepest, @flattest].sum(one => {
+    length = tilt.dot(one.direction)
+    -length * (2 * one.slope + length * one.curvature)
+  })
+}
+
+// Adds up a step along each of the two directions, given the slope and the curvature there.
+fn Model.along_axes(self, step: fn(F64, F64) -> F64) -> Point {
+  @steepest.direction * step(@steepest.slope, @steepest.curvature)
+    + @flattest.direction * step(@flattest.slope, @flattest.curvature)
 }

@@ -30,15 +30,24 @@ pub fn road_pairs(edit rng: random.Rng, count: Size, shrink: F64, noise: F64) ->
   near_count = 2 + rng.below(count - 3)
   List.filled_by(count, index => {
     x = places[index]
-    (y, scale, row) = if index < near_count { (0.0, 50.0, 1000.0) } else { (100.0, 50 / shrink, 300.0) }
-    Pair { source: point(x, y), target: point(960 + (x - 10) * scale, row) + random_point(edit rng, noise) }
+    (y, scale, row) = if index < near_count {
+      (0.0, 50.0, 1000.0)
+    } else {
+      (100.0, 50 / shrink, 300.0)
+    }
+
+    Pair {
+      source: point(x, y),
+      target: point(960 + (x - 10) * scale, row) + random_point(edit rng, noise),
+    }
   })
 }
 
 // The same, but clicked to a whole pixel, with a far row that's 25 to 300 times smaller.
 pub fn road_clicks(edit rng: random.Rng, count: Size) -> List<Pair> {
   shrink = [25.0, 100.0, 300.0][rng.below(3)]
-  road_pairs(edit rng, count, shrink, 1).map(one => Pair { ..one, target: one.target.map(x => x.round()) })
+  road_pairs(edit rng, count, shrink, 1)
+    .map(one => Pair { ..one, target: one.target.map(x => x.round()) })
 }
 
 pub fn left_out(fit: Fit) -> List<Int> {
