@@ -21,6 +21,7 @@ There are none.
    with any other map.
 10. Multiplying all nine by one positive number, with no rounding, gives an equal map.
 11. Listing a pair again never changes the map, the root mean square, any miss, or whether I'm refused.
+12. A fit's sum is least among nearby maps. Otherwise I'm refused.
 
 ## Other rules
 - A window is a rectangle in the target plane, such as the screen.
@@ -69,8 +70,11 @@ There are none.
   number above 0, a NaN or an infinity, a plane whose points are in a line but for one spot at most,
   and pairs that don't agree. With a tolerance and more than four pairs, it has to keep more than
   half, and five at least, and those mustn't be in a line.
-- A fit with no tolerance is also refused as not agreeing, if badly wrong pairs let the sum keep
-  shrinking until the plane is flattened to a line. No map is least then.
+- Pairs don't agree if their sum keeps shrinking until the plane is flattened, to a line or to a spot,
+  since no map is least then. Badly wrong pairs can cause that, and so can a few good clicks that are
+  crowded together far away. A steep map whose sum is really least is given.
+- A least sum doesn't count if it rests on rounding, as when the horizon all but touches a row of marks
+  that's only straight to 2^-50.
 - Pairs that are equal in all four numbers count as one: in the sum, in the root mean square, in which
   set is larger, toward "more than half, and five at least", and toward the twelve up to which every
   set is tried. 0 equals -0. If only four pairs differ, I get their map, or else they don't agree.

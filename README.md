@@ -110,7 +110,7 @@ A fit fails with the first `FitError` that applies:
 | `:corners(error)` | There are exactly four pairs, and `between` fails with this `CornerError`. |
 | `:not_finite(plane, index)` | This is the first pair with a NaN or an infinity, counting from 0. |
 | `:in_line(plane)` | That plane's points are all in a line, but for one spot at most. |
-| `:disagree` | No map was found. With a tolerance, it has to keep more than half of the different pairs, and five at least, that aren't in a line. With none, badly wrong pairs can leave no best map short of flattening the plane. |
+| `:disagree` | No map was found. With a tolerance, it has to keep more than half of the different pairs, and five at least, that aren't in a line. With a tolerance or without, pairs don't agree if their sum keeps shrinking until the plane is flattened, to a line or a spot. Badly wrong pairs can cause that, but so can a few good clicks that are crowded together far away. |
 
 ### The limits of the search
 The same input always gives the same answer, but a larger set of pairs may agree than is found.
@@ -122,9 +122,12 @@ The same input always gives the same answer, but a larger set of pairs may agree
   outnumbered by wrong ones, those few may not be found.
 - The search is in floats. It may leave out a good pair that's next to the horizon, or very far from
   the rest, and a tolerance under about 1e-13 of the targets' size may only suit exact pairs.
-- The sum is least among nearby maps. If badly wrong pairs are kept, there may be several such maps,
-  and the fit gives the best that it reaches from 19 starts. If some targets are over 1e10 times
-  further out than the rest, it may stop short.
+- The sum is least among nearby maps, to within rounding, or else you're refused. Rounding is about
+  1e-14 of the largest kept target. If badly wrong pairs are kept, there may be several such maps, and
+  the fit gives the best that it reaches from 19 starts.
+- A steep map is given, unless rounding could account for its least sum. That takes one row of marks
+  that looks about 1e12 times smaller than another. If the nearer row is only straight to within
+  rounding, as a slanted one is, it takes about 1e8 times, or a few thousand in survey coordinates.
 
 ## Making a map from a matrix
 With rows (a, b, c), (d, e, f) and (g, h, i), the point (x, y) lands at ((ax + by + c) / w,
@@ -248,10 +251,12 @@ These panic if they're false:
 - Each trimmed vertex is in front of the horizon.
 
 A fit of more than four pairs is refused unless these are true, and it's proved that none skips them:
-- Its matrix has an inverse, so what's proved above of every map holds for it too. A map that all but
-  flattens the plane still passes this check.
+- Its matrix has an inverse, so what's proved above of every map holds for it too.
 - With no tolerance, it keeps every pair. With one, it keeps more than half of the different pairs,
   and five at least, unless only four differ.
+
+Unless the pairs match exactly, a fit also checks in floats that its sum is least, and that rounding
+doesn't account for that. This is what refuses a flattened map, and it's only tested.
 
 ## What's only tested
 - Converting to and from floats, the accuracy of the shortcut's positions, and that no answer is a

@@ -24,7 +24,8 @@ pub data Estimate {
   // The sum of the squared misses, in the target's axes.
   cost: F64,
   steps: Int,
-  // If this is false, the descent ran out of steps, or was flattening the plane.
+  // If this is false, the descent ran out of steps, or was flattening the plane. If it's true,
+  // `is_settled` still has the last word.
   is_least: Bool,
 }
 
@@ -75,6 +76,29 @@ pub fn minimums(pairs: [Pair]) -> List<Estimate> {
     .filter_map(trial => problem.descend(try trial))
     .filter(estimate => estimate.is_least)
     .sorted_by(estimate => estimate.cost)
+}
+
+// Whether the sum is least with the sources left just where they are, given how far rounding may
+// have moved each one. A descent can't tell that for itself. As it flattens the plane, the sum
+// levels off and rounding is magnified, until a dip that rounding made looks like a minimum.
+pub fn is_settled(pairs: [Pair], blurs: [F64]) -> Bool {
+  problem = Problem.of(pairs)
+  trial = problem.start(pairs) else return false
+  scale = problem.target.scale.x
+  var sum = 0.0, doubt = 0.0  // The doubt is well over what rounding can do to the sum.
+  for index, pair in pairs {
+    miss = ((pair.source - pair.target) * scale).length()
+    blur = blurs[index] * scale + rounding_share / 10 * problem.spread
+    sum += miss * miss
+    doubt += 16 * blur * (miss + blur)
+  }
+
+  // The sum has to curve up both ways by more than that, from a bottom that's right here.
+  model = problem.model(trial, :true_misses)
+  tilt = model.along_axes((slope, curvature) => -slope / curvature)
+  model.flattest.curvature > doubt
+    and trial.frame.points.all(at => tilt.dot(at).abs() < 0.1)
+    and sum - (trial.cost - model.gain(tilt)) < doubt
 }
 
 // `goals` are the targets in their axes, and `spread` is the root of the sum of their squares.
@@ -138,7 +162,8 @@ fn Problem.descend(self, take start: Trial, most_steps: Int = 200) -> Estimate {
         return @estimate(@tilted(trial, tilt) else trial, steps, true)
       }
 
-      return @estimate(trial, steps, trial.cost <= noise * noise)
+      if trial.cost > noise * noise { return @estimate(trial, steps, false) }
+      return @estimate(@improved(trial, tilt) else trial, steps, true)
     }
 
     trial = @improved(trial, tilt) else return @estimate(trial, steps, false)

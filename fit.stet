@@ -226,21 +226,30 @@ fn through_landmarks(pairs: [Pair]) -> Homography? {
 // Fits a second map from this one's images to the targets, and returns the two composed. Those
 // images are right to the last bit, so that takes out what an estimate lost to rounding, as it does
 // near the horizon. A correction that had far to go may need correcting too.
+// Returns none unless the sum is then least.
 fn Homography.polished(self, pairs: [Pair]) -> Homography? {
-  var map = self
-  for _ in 0..5 {
-    var rest = List<Pair>()
-    for pair in pairs {
-      rest.push(Pair { ..pair, source: try map.position(pair.source) })
-    }
-
+  var map = self, rest = try @carried(pairs)
+  for rounds_left in reverse 0..5 {
     correction = try descent.from_affine(rest)
     if not correction.is_least { return none }
     map = try Homography.invertible(map.exact.then(correction.matrix()))
-    if correction.steps <= 1 { break }
+    rest = try map.carried(pairs)
+    if correction.steps > 1 and rounds_left > 0 { continue }
+    blurs = map.blurs(pairs.map(pair => pair.source), rest.map(pair => pair.source))
+    if descent.is_settled(rest, blurs) { return map }
   }
 
-  map
+  none
+}
+
+// Returns the pairs with each source moved to where it lands.
+fn Homography.carried(self, pairs: [Pair]) -> List<Pair>? {
+  var rest = List<Pair>()
+  for pair in pairs {
+    rest.push(Pair { ..pair, source: try @position(pair.source) })
+  }
+
+  rest
 }
 
 fn Homography.invertible(matrix: Matrix) -> Homography? {

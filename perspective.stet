@@ -8,7 +8,7 @@
 
 pub module
 
-part entries, fit, lines, magnification, polygons
+part blur, entries, fit, lines, magnification, polygons
 
 import big { Integer }
 import ./algebra { is_invertible }

@@ -40,7 +40,7 @@ fn is_fitted_least(pairs: [Pair]) -> Bool {
   sum = fit.root_mean_square.powi(2) * F64(pairs.size)
   [x, y, z] = fit.map.matrix()[2]
   horizon = Vec3 { x, y, z }
-  expect least_sum(pairs, horizon).is_near(sum, sum * 1e-9)
+  expect least_sum(pairs, horizon).is_near(sum, sum * 1e-9 + 1e-20)  // Clicks may match exactly.
 
   margin = pairs.map(one => horizon.dot(Vec3.of(one.source, 1))).min() else panic("there are pairs")
   expect margin > 0
@@ -115,7 +115,13 @@ test "marks in two rows get the same answer when they're turned, or in survey co
       continue
     }
 
-    expect Homography.fit(turned).root_mean_square.is_near(fit.root_mean_square, 1e-3)
+    // Survey coordinates are rounded enough to hide a minimum whose far row is under a pixel wide.
+    turned_fit = Homography.fit(turned) catch :disagree {
+      expect offset.x > 1 and fit.map.magnification(point(10, 100)) is some(far) and far.most < 0.05
+      continue
+    }
+
+    expect turned_fit.root_mean_square.is_near(fit.root_mean_square, 1e-3)
   }
 }
 
