@@ -1,7 +1,8 @@
 // Marks in a near row and a far row, with wrong clicks among them.
 import perspective { Homography, Pair, point }
+import random
 import ../helpers { pair }
-import ./fit_helpers { left_out, takes }
+import ./fit_helpers { expect_truthful, left_out, road_clicks, takes }
 
 // Each mark is its x in the source, and its click.
 fn row(y: F64, marks: [(F64, F64, F64)]) -> List<Pair> {
@@ -62,4 +63,49 @@ test "one wrong click doesn't get 29 good ones refused" {
 
   fit = Homography.fit(near + far, 3.0)
   expect left_out(fit) == [28] and fit.root_mean_square.is_near(0.662, 0.002)
+}
+
+// Returns false if the good marks that were drawn don't agree alone, or their map fits a wrong one.
+fn keeps_the_good_marks(edit rng: random.Rng, count: Size, wrong_count: Size) -> Bool {
+  var good = road_clicks(edit rng, count)
+  wrong = List.filled_by(wrong_count, _ => {
+    Pair {
+      ..good.remove(rng.below(good.size)),
+      target: point(rng.float() * 1920, rng.float() * 1080),
+    }
+  })
+
+  alone = Homography.fit(good) catch _ { return false }
+  if alone.pairs.any(one => one.miss is some(miss) and miss > 3) { return false }
+  if wrong.any(
+    one => alone.map.map_point(one.source) is some(at) and (at - one.target).length() <= 3
+  ) {
+    return false
+  }
+
+  fit = Homography.fit(good + wrong, 3.0)
+  expect_truthful(fit, good + wrong, 3.0)
+  expect left_out(fit).size <= wrong_count
+  true
+}
+
+test "of up to twelve marks, as many are kept as the good ones that agree alone" {
+  set_time_limit(120s)
+  var rng = random.new(each(0..3)), checked = 0
+  for _ in 0..50 {
+    count = 6 + rng.below(7)
+    if keeps_the_good_marks(edit rng, count, 1 + rng.below(count / 5)) { checked += 1 }
+  }
+
+  expect checked > 30
+}
+
+test "of more marks, as many are kept as the good ones that agree alone" {
+  set_time_limit(120s)
+  var rng = random.new(each(0..3)), checked = 0
+  for _ in 0..30 {
+    if keeps_the_good_marks(edit rng, 13 + rng.below(25), 1 + rng.below(3)) { checked += 1 }
+  }
+
+  expect checked > 20
 }

@@ -2,7 +2,9 @@
 import perspective { Homography, Pair, point }
 import random
 import ../helpers { grid, noisy_pairs, pair, pitch, random_point }
-import ./fit_helpers { expect_truthful, has_misses, left_out, takes, with_targets_swapped }
+import ./fit_helpers {
+  expect_truthful, has_misses, left_out, road_clicks, takes, with_targets_swapped,
+}
 
 test "two swapped marks on the pitch are left out" {
   pairs = with_targets_swapped(pitch, 4, 6)
@@ -71,12 +73,14 @@ fn most_that_agree(pairs: [Pair], tolerance: F64) -> Int {
 }
 
 test "of a few pairs, as many are kept as any set that agrees, even if the tolerance is tight" {
+  is_road = each(false, true)
   var rng = random.new(1), refused = 0
   for _ in 0..40 {
-    var pairs = noisy_pairs(edit rng, 6 + rng.below(3), 1)
+    count = 6 + rng.below(3)
+    var pairs = if is_road { road_clicks(edit rng, count) } else { noisy_pairs(edit rng, count, 1) }
     for edit one in pairs[..rng.below(3)] { one.target += random_point(edit rng, 20) }
 
-    tolerance = 0.2 + rng.float()
+    tolerance = (if is_road { 0.7 } else { 0.2 }) + rng.float()
     most = most_that_agree(pairs, tolerance)
     if most == 0 {
       expect Homography.fit(pairs, tolerance) fails :disagree
