@@ -22,6 +22,8 @@ There are none.
 10. Multiplying all nine by one positive number, with no rounding, gives an equal map.
 11. Listing a pair again never changes the map, the root mean square, any miss, or whether I'm refused.
 12. A fit's sum is least among nearby maps. Otherwise I'm refused.
+13. With up to twelve different pairs, if enough agree when fitted alone, and their map misses the
+    rest, at least that many are kept.
 
 ## Other rules
 - A window is a rectangle in the target plane, such as the screen.

@@ -5,9 +5,6 @@ import ./descent { Estimate }
 import ./pairs { Pair }
 import ./shapes { Point }
 
-// Up to this many pairs, every set that's large enough is tried.
-const most_for_every_set = 12
-
 // Pairs that agree seldom take this many steps. For others, a rough map is enough to show which to
 // drop.
 const most_steps = 40
@@ -24,17 +21,22 @@ pub data Agreement {
 // Returns the sets that were found and are large enough, the best first.
 pub fn search(pairs: [Pair], tolerance: F64) -> List<Agreement> {
   var search = Search { pairs, tolerance: tolerance + rounding_slack(pairs) }
-  if pairs.size <= most_for_every_set {
-    search.try_every_set()
-  } else {
-    // Each try takes longer with more pairs, but there one pair more or less hardly moves the map.
-    draws = min(100 * pairs.size, 1000 + 2_000_000 / pairs.size)
-    rounds = 100 + 100_000 / pairs.size
-    search.try_draws(draws, rounds)
-    search.grow(search.rounds + rounds)
-  }
 
+  // Each try takes longer with more pairs, but there one pair more or less hardly moves the map.
+  draws = min(100 * pairs.size, 1000 + 2_000_000 / pairs.size)
+  rounds = 100 + 100_000 / pairs.size
+  search.try_draws(draws, rounds)
+  search.grow(search.rounds + rounds)
   search.found.filter(one => is_enough(one.count, pairs.size)).sorted_by(one => one.rank())
+}
+
+// Returns every set that's large enough, the largest first.
+pub fn every_set(total: Size) -> List<List<Bool>> {
+  List
+    .filled_by(1 << total, bits => u64(bits))
+    .filter(bits => is_enough(bits.count_ones(), total))
+    .sorted_by(bits => -bits.count_ones())
+    .map(bits => List.filled_by(total, index => ((bits >> index) & 1) == 1))
 }
 
 // Any four pairs make a map, so it takes a fifth to agree with it.
@@ -63,13 +65,6 @@ type Search {
   tried: Set<u64> = Set(),  // The fingerprint of each set that has been fitted.
   found: List<Agreement> = [],
   rounds: Int = 0,
-}
-
-fn Search.try_every_set(edit self) {
-  for bits in 0..(1 << @pairs.size) {
-    is_kept = List.filled_by(@pairs.size, index => ((bits >> index) & 1) == 1)
-    if is_enough(is_kept.count(kept => kept), @pairs.size) { @settle(is_kept) }
-  }
 }
 
 // Draws maps through four pairs at a time, and settles those that the most pairs agree with. If

@@ -80,7 +80,12 @@ fn fit_different(pairs: [Pair], tolerance: F64?) -> Fit? {
     if fit.is_all_kept() { return fit }
   }
 
-  largest_agreement(pairs, try tolerance)
+  most = try tolerance
+  if pairs.size <= most_for_every_set {
+    best_of_every_set(pairs, most)
+  } else {
+    best_found(pairs, most)
+  }
 }
 
 // Whether each pair has the miss that the map gives it, and is kept just if that's within the
@@ -104,12 +109,31 @@ spec fn Homography.keeps_enough(self, pairs: [Pair], tolerance: F64?) -> Bool {
   kept >= 5 and 2 * kept > pairs.size
 }
 
+// Up to this many pairs, every set that's large enough is tried.
+const most_for_every_set = 12
+
+// Each set gets the very fit that it would alone, so none that agrees alone can be missed.
+fn best_of_every_set(pairs: [Pair], tolerance: F64) -> Fit? {
+  claim if result is some(fit) { fit.map.keeps_enough(pairs, tolerance) }
+
+  var best: Fit? = none
+  for is_kept in consensus.every_set(pairs.size) {
+    if best is some(found) and found.kept_count() > is_kept.count(kept => kept) { break }
+    if descent.cannot_agree(consensus.chosen(pairs, is_kept), tolerance) { continue }
+    fit = fit_of_set(pairs, tolerance, is_kept) else continue
+    to_beat = best?.root_mean_square else F64.infinity()
+    if fit.kept() == is_kept and fit.root_mean_square < to_beat { best = fit }
+  }
+
+  best
+}
+
 // The first set that the search proposes nearly always holds up, and at once. It may not if a miss
 // is within rounding of the tolerance, or if the set is in a line.
 const most_proposals = 16
 const most_refits = 8
 
-fn largest_agreement(pairs: [Pair], tolerance: F64) -> Fit? {
+fn best_found(pairs: [Pair], tolerance: F64) -> Fit? {
   claim if result is some(fit) { fit.map.keeps_enough(pairs, tolerance) }
 
   var best: Fit? = none
@@ -130,17 +154,25 @@ fn confirmed(pairs: [Pair], tolerance: F64, proposal: [Bool]) -> Fit? {
 
   var is_kept = proposal.list()
   for _ in 0..most_refits {
-    kept = consensus.chosen(pairs, is_kept)
-    if pair_lists.plane_in_line(kept) is not none { return none }
-    fit = Fit.of(try least_squares(kept), pairs, tolerance)
-    if not consensus.is_enough(fit.kept_count(), pairs.size) { return none }
-    next = fit.pairs.map(one => one.is_kept)
-    if next == is_kept { return fit }
-    is_kept = next
+    fit = try fit_of_set(pairs, tolerance, is_kept)
+    if fit.kept() == is_kept { return fit }
+    is_kept = fit.kept()
   }
 
   none
 }
+
+// Fits a map to some of the pairs, and measures them all. Returns none unless it keeps enough.
+fn fit_of_set(pairs: [Pair], tolerance: F64, is_chosen: [Bool]) -> Fit? {
+  claim if result is some(fit) { fit.map.keeps_enough(pairs, tolerance) }
+
+  chosen = consensus.chosen(pairs, is_chosen)
+  if pair_lists.plane_in_line(chosen) is not none { return none }
+  fit = Fit.of(try least_squares(chosen), pairs, tolerance)
+  if consensus.is_enough(fit.kept_count(), pairs.size) { fit } else { none }
+}
+
+fn Fit.kept(self) -> List<Bool> { @pairs.map(one => one.is_kept) }
 
 fn Fit.is_all_kept(self) -> Bool { @pairs.all(one => one.is_kept) }
 
