@@ -117,7 +117,8 @@ The same input always gives the same answer, but a larger set of pairs may agree
 - With up to 12 different pairs, every set that's large enough is tried. So if enough pairs agree when
   they're fitted alone, and their map misses the rest, at least that many are kept.
 - With more, it draws four pairs at a time, from 1,000 to about 15,000 times, refits the best draws,
-  and tries adding what they left out.
+  and tries adding what they left out. A set that could win is fitted from more starts if the first
+  leads toward a flattened map.
 - That finds a clear majority. If the tolerance is no larger than the clicks' own error, it may keep
   a few less than it could, or refuse a bare majority. So allow about three times that error.
 - If most of the pairs are in a line or at one spot, and the few good ones elsewhere are far

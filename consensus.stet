@@ -2,7 +2,7 @@
 // just those pairs within the tolerance.
 import random
 import ./descent { Estimate }
-import ./pairs { Pair }
+import ./pairs { Pair, plane_in_line }
 import ./shapes { Point }
 
 // Pairs that agree seldom take this many steps. For others, a rough map is enough to show which to
@@ -20,11 +20,11 @@ pub data Agreement {
 
 // Returns the sets that were found and are large enough, the best first.
 pub fn search(pairs: [Pair], tolerance: F64) -> List<Agreement> {
-  var search = Search { pairs, tolerance: tolerance + rounding_slack(pairs) }
-
   // Each try takes longer with more pairs, but there one pair more or less hardly moves the map.
   draws = min(100 * pairs.size, 1000 + 2_000_000 / pairs.size)
   rounds = 100 + 100_000 / pairs.size
+  retries = 2 + 4000 / pairs.size
+  var search = Search { pairs, tolerance: tolerance + rounding_slack(pairs), retries }
   search.try_draws(draws, rounds)
   search.grow(search.rounds + rounds)
   search.found.filter(one => is_enough(one.count, pairs.size)).sorted_by(one => one.rank())
@@ -65,6 +65,8 @@ type Search {
   tried: Set<u64> = Set(),  // The fingerprint of each set that has been fitted.
   found: List<Agreement> = [],
   rounds: Int = 0,
+  retries: Int,       // How many more sets may be fitted from every start.
+  to_match: Int = 0,  // The size of the largest set that's been found with a clear minimum.
 }
 
 // Draws maps through four pairs at a time, and settles those that the most pairs agree with. If
@@ -156,7 +158,7 @@ fn Search.settle(edit self, take start: List<Bool>) {
     @rounds += 1
     kept = chosen(@pairs, is_kept)
     if kept.size < 4 or not @tried.add(fingerprint(is_kept)) { return }
-    estimate = descent.nearest(kept, most_steps) else return
+    estimate = @fit(kept) else return
     var worst = 0.0
     for pair in kept { worst = max(worst, estimate.miss(pair)) }
 
@@ -167,6 +169,7 @@ fn Search.settle(edit self, take start: List<Bool>) {
 
     if next == is_kept {
       cost = kept.sum(pair => (estimate.miss(pair) / @tolerance).powi(2))
+      if estimate.is_clear_of(kept) { @to_match = max(@to_match, kept.size) }
       if estimate.is_least {
         @found.push(Agreement { is_kept, count: kept.size, cost, estimate })
       }
@@ -176,6 +179,17 @@ fn Search.settle(edit self, take start: List<Bool>) {
 
     is_kept = next
   }
+}
+
+// One guess is usually enough. But with marks in a near row and a far row, it can lead toward a
+// flattened map, so a set that could win then gets all the starts that it would alone.
+fn Search.fit(edit self, kept: [Pair]) -> Estimate? {
+  estimate = try descent.nearest(kept, most_steps)
+  could_win = kept.size >= @to_match and is_enough(kept.size, @pairs.size)
+  if not could_win or @retries == 0 or estimate.is_clear_of(kept) { return estimate }
+  @retries -= 1
+  if plane_in_line(kept) is not none { return estimate }
+  descent.minimums(kept).first_where(one => one.is_clear_of(kept)) else estimate
 }
 
 fn fingerprint(is_kept: [Bool]) -> u64 {

@@ -4,6 +4,7 @@
 // only the horizon's two numbers are searched for, by Newton's method. Each step tilts the frame
 // that the last one left, so the formulas are only ever needed at a tilt of 0.
 import math
+import vectors { Vec3 }
 import ./frames { Axes, Frame, Rows, Trend }
 import ./matrix { Matrix }
 import ./pairs { Pair }
@@ -38,6 +39,18 @@ pub inline fn Estimate.miss(self, pair: Pair) -> F64 {
   length = if offset.length() > 1e-150 { offset.length() } else { offset.x.hypot(offset.y) }
   miss = length / @target.scale.x
   if miss.is_nan() { F64.infinity() } else { miss }
+}
+
+// Whether this is a minimum whose horizon stays clear of the pairs that it was fitted to. One
+// that's steeper is more often a dip that rounding made, on the way to flattening the plane.
+pub fn Estimate.is_clear_of(self, pairs: [Pair]) -> Bool {
+  var least = F64.infinity(), most = 0.0
+  for pair in pairs {
+    weight = @rows.w.dot(Vec3.of(@source.apply(pair.source), 1))
+    (least, most) = (min(least, weight), max(most, weight))
+  }
+
+  @is_least and least > most * 1e-6
 }
 
 // The three steps are multiplied exactly, so a distant origin costs no precision.
