@@ -117,7 +117,7 @@ fn best_of_every_set(pairs: [Pair], tolerance: F64) -> Fit? {
   claim if result is some(fit) { fit.map.keeps_enough(pairs, tolerance) }
 
   var best: Fit? = none
-  for is_kept in consensus.every_set(pairs.size) {
+  for is_kept in consensus.every_set(pairs, tolerance) {
     if best is some(found) and found.kept_count() > is_kept.count(kept => kept) { break }
     if descent.cannot_agree(consensus.chosen(pairs, is_kept), tolerance) { continue }
     fit = fit_of_set(pairs, tolerance, is_kept) else continue

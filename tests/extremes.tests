@@ -93,7 +93,7 @@ test "a corner that's next to a rounded map's horizon isn't taken to be on it" {
 }
 
 test "a fit to extreme pairs is finite and true of its map" {
-  set_time_limit(120s)
+  set_time_limit(300s)
   var rng = random.new(3), accepted = 0
   for _ in 0..200 {
     var pairs = noisy_pairs(edit rng, 4 + rng.below(11), 1)

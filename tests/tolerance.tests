@@ -55,6 +55,16 @@ test "pairs that agree aren't enough if they're in a line" {
   expect Homography.fit(line + [pair(0, 5, 0, 5), pair(6, 5, 3, -9)], 0.01) fails :disagree
 }
 
+test "huge wrong targets among twelve pairs are left out" {
+  var rng = random.new(each(0..5))
+  var pairs = noisy_pairs(edit rng, 12, 1)
+  for edit one in pairs[..5] {
+    one.target = random_point(edit rng, F64.ldexp(1, 20 + rng.below(1000)))
+  }
+
+  expect left_out(Homography.fit(pairs, 3.0)) == [0, 1, 2, 3, 4]
+}
+
 // The slow model fits every set of the pairs, with no tolerance.
 fn most_that_agree(pairs: [Pair], tolerance: F64) -> Int {
   var most = 0
