@@ -1,7 +1,9 @@
 # Notes
 
 ## Open questions about the spec
-There are none.
+- **Which wins, if rule 11 clashes with "every other refusal is decided on the list as I gave it"?**
+  Rule 11 is taken to. They only clash for points at the very edge of being in a line, where their
+  order can tip the answer. So that's judged on the different pairs in a fixed order.
 
 ## Rules that must always hold
 1. Each of my four corners lands on its match, and straight lines stay straight.

@@ -60,7 +60,8 @@ pub fn check(pairs: [Pair]) fails FitError {
     fail :not_finite(if pairs[index].source.is_finite() { :target } else { :source }, index)
   }
 
-  if plane_in_line(pairs) is some(plane) { fail :in_line(plane) }
+  // At the very edge of being in a line, the points' order can matter, and a copy mustn't.
+  if plane_in_line(different(pairs)) is some(plane) { fail :in_line(plane) }
 }
 
 pub spec fn is_first_not_finite(pairs: [Pair], plane: Plane, index: Int) -> Bool {

@@ -75,3 +75,21 @@ test "listing pairs again, anywhere, changes nothing but the number of entries" 
   expect fit.map == once.map and fit.root_mean_square == once.root_mean_square
   expect fit.pairs == longer.map(one => once.pairs[pairs.find(one) else panic("it's a copy")])
 }
+
+// These are at the edge of counting as in a line, and two are equally far from the smallest.
+test "a copy that comes first doesn't change whether marks count as in a line" {
+  pairs = [
+    pair(-3, 3, -3, 3.9e15),
+    pair(4, 1.2000000000000004, 4, 0.4440892098500626),
+    pair(0, 0, 0, 0),
+    pair(-4, -1.2000000000000026, -4, -2.6645352591003757),
+    pair(2, 0.5999999999999999, 2, -0.11102230246251565),
+    pair(-2, -0.5999999999999988, -2, 1.2212453270876722),
+  ].list()
+
+  expect map_of([pairs[each(0..6)]].list() + pairs) == map_of(pairs)
+}
+
+fn map_of(pairs: [Pair]) -> Homography? {
+  Homography.fit(pairs).map catch _ { none }
+}
