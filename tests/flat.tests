@@ -30,3 +30,16 @@ test "pairs that would flatten the plane to a spot are refused" {
   pairs = each(far_clicks_swapped, far_clicks_crowded, near_clicks_swapped)
   expect Homography.fit(pairs, each(none, some(5.0))) fails :disagree
 }
+
+// Here the sum does have a minimum, but its matrix has no inverse, or only has one by rounding.
+test "pairs that would flatten the plane to a line are refused" {
+  pairs = [
+    pair(2, 1, 20, 0),
+    pair(2, 0, 20, 10),
+    pair(1, 1, 10, 10),
+    pair(0, 1, 0, 10),
+    pair(0, 2, 0, 20),
+  ]
+
+  expect Homography.fit(pairs) fails :disagree
+}

@@ -55,6 +55,41 @@ test "pairs that agree aren't enough if they're in a line" {
   expect Homography.fit(line + [pair(0, 5, 0, 5), pair(6, 5, 3, -9)], 0.01) fails :disagree
 }
 
+// Drawing four pairs at a time finds neither of these sets.
+test "every set is tried, of nine pairs and of twelve" {
+  nine = [
+    pair(10, 15, 479, 385),
+    pair(30, 10, 713, 354),
+    pair(5, 20, 402, 417),
+    pair(45, 15, 875, 382),
+    pair(5, 5, 455, 326),
+    pair(45, 65, 530, 350),
+    pair(0, 40, 300, 580),
+    pair(40, 10, 690, 330),
+    pair(15, 5, 80, 530),
+  ]
+
+  fit = Homography.fit(nine, 2.0)
+  expect left_out(fit) == [5, 6, 7, 8] and fit.root_mean_square.is_near(0.524, 0.002)
+
+  twelve = [
+    pair(45, 15, 874, 384),
+    pair(10, 15, 478, 384),
+    pair(25, 45, 566, 616),
+    pair(0, 60, 98, 789),
+    pair(15, 45, 425, 618),
+    pair(25, 35, 597, 526),
+    pair(10, 65, 222, 856),
+    pair(35, 35, 340, 610),
+    pair(50, 45, 990, 590),
+    pair(45, 5, 930, 610),
+    pair(0, 55, 220, 760),
+    pair(10, 0, 310, 310),
+  ]
+
+  expect left_out(Homography.fit(twelve + [twelve[0]], 2.0)) == [7, 8, 9, 10, 11]
+}
+
 test "huge wrong targets among twelve pairs are left out" {
   var rng = random.new(each(0..5))
   var pairs = noisy_pairs(edit rng, 12, 1)
