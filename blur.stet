@@ -14,8 +14,8 @@ fn Homography.blurs(self, sources: [Point], images: [Point]) -> List<F64> {
     @shift(sources[index], images[index], sources[index].abs().max(usual) * line_share)
   })
 
-  // If there's such a row, it runs through the two images that shift most and are well apart. No
-  // image has been bent further than it is from that line, so a truly straight row has no blur.
+  // If there's such a row, it runs through the two images that shift most and are well apart. An
+  // image that's still on that line hasn't been moved, so a truly straight row has no blur.
   first = shifts.find_max_by(shift => shift) else panic("there are pairs")
   offsets = images.map(at => at / 4 - images[first] / 4)  // A quarter can't overflow.
   second = List
@@ -26,14 +26,10 @@ fn Homography.blurs(self, sources: [Point], images: [Point]) -> List<F64> {
   along = (offsets[second] / offsets[second].max_abs_component()).normalize_or_zero()
   reach = offsets.map(offset => offset.max_abs_component()).max() else panic("there are pairs")
   List.filled_by(images.size, index => {
-    // That's no comfort if the source is so near the horizon that its image could be anywhere.
-    shift = shifts[index]
-    bend = if shift > reach / 10 {
-      shift
-    } else {
-      min(shift, 4 * along.cross(offsets[index]).abs())
-    }
-
+    // A shift may be mostly along the line, so an image can have moved much further than it strays.
+    // And a source that's within rounding of the horizon could have its image anywhere.
+    (shift, stray) = (shifts[index], 4 * along.cross(offsets[index]).abs())
+    bend = if shift > reach / 10 { shift } else { min(shift, 32 * stray) }
     bend + images[index].max_abs_component() * F64.epsilon()
   })
 }

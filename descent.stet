@@ -128,7 +128,7 @@ pub fn is_settled(pairs: [Pair], blurs: [F64]) -> Bool {
   model = problem.model(trial, :true_misses)
   tilt = model.along_axes((slope, curvature) => -slope / curvature)
   model.flattest.curvature > doubt
-    and trial.frame.points.all(at => tilt.dot(at).abs() < 0.1)
+    and trial.frame.is_slight(tilt)
     and sum - (trial.cost - model.gain(tilt)) < doubt
 }
 
@@ -189,7 +189,7 @@ fn Problem.descend(self, take start: Trial, most_steps: Int = 200) -> Estimate {
     noise = rounding_share * @spread
     if model.gain(tilt) <= noise * trial.cost.sqrt() {
       // The gain also dies away as the horizon closes in on a point, but there the step stays long.
-      if trial.frame.points.all(at => tilt.dot(at).abs() < 0.01) {
+      if trial.frame.is_slight(tilt) {
         return @estimate(@tilted(trial, tilt) else trial, steps, true)
       }
 

@@ -70,6 +70,9 @@ pub fn Frame.least_weight(self, tilt: Point) -> F64 {
   1 + least
 }
 
+// Whether a tilt changes every point's weight by under a tenth.
+pub fn Frame.is_slight(self, tilt: Point) -> Bool { @points.all(at => tilt.dot(at).abs() < 0.1) }
+
 pub fn Frame.leveled(take self) -> Frame? {
   var points = take @points
   center = mean(points)

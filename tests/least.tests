@@ -143,6 +143,23 @@ test "a map that all but flattens the plane is given if its sum is least" {
   expect is_fitted_least(near + [pair(2, 100, 959, 300), pair(6, 100, 959, 301)])
 }
 
+test "a steep map is given though the last step toward it gains next to nothing" {
+  near = [
+    pair(2, 0, 560, 1000),
+    pair(3, 0, 610, 1000),
+    pair(4, 0, 660, 999),
+    pair(9, 0, 909, 1000),
+    pair(11, 0, 1010, 1000),
+    pair(12, 0, 1060, 999),
+    pair(13, 0, 1111, 999),
+    pair(17, 0, 1310, 1000),
+    pair(19, 0, 1410, 1000),
+    pair(20, 0, 1460, 1000),
+  ]
+
+  expect is_fitted_least(near.list() + [pair(12, 100, 962, 299), pair(13, 100, 962, 300)])
+}
+
 test "one huge target doesn't get the others a map that's far from least" {
   size = 10.0.powi(each(9..21) * each(1, 15))
   fit = Homography.fit(pitch + [pair(-20, 100, -size, size)]) catch :disagree {
