@@ -65,6 +65,7 @@
 - A fit makes the sum of the kept pairs' squared misses least, and the others have no pull on it.
   With no tolerance, every pair is kept. With one, as many are kept as can be found to agree, and of
   two sets of the same size, the one with the smaller misses.
+- No rule refuses kept marks that are mostly along one line, though the map may be far off elsewhere.
 - A pair has no miss, and is never kept, if its source point is on or beyond the horizon, or if no
   float holds its image or its miss.
 - Exactly four pairs give the map that their corners do. Once the tolerance is valid, they're

@@ -112,6 +112,13 @@ A fit fails with the first `FitError` that applies:
 | `:in_line(plane)` | That plane's points are all in a line, but for one spot at most. |
 | `:disagree` | No map was found. With a tolerance, it has to keep more than half of the different pairs, and five at least, that aren't in a line. With a tolerance or without, pairs don't agree if their sum keeps shrinking until the plane is flattened, to a line or a spot. Badly wrong pairs can cause that, but so can a few good clicks that are crowded together far away. |
 
+### Marks that are mostly along one line
+**Small misses don't show that the map is right away from the kept marks.** If they're mostly along
+one line, it can be far off elsewhere, with no warning. Seven marks along a touchline, measured to the
+centimetre, and one off it, are fitted, and a distant point is typically 1,800 pixels out. With 1,000
+good pairs along a line, 5 elsewhere and 500 wrong, most fits are over 50 pixels out in mid-picture.
+So **check that at least two kept marks are well off the line.**
+
 ### The limits of the search
 The same input always gives the same answer, but a larger set of pairs may agree than is found.
 - With up to 12 different pairs, every set that's large enough is tried. So if enough pairs agree when
@@ -122,7 +129,9 @@ The same input always gives the same answer, but a larger set of pairs may agree
 - That finds a clear majority. If the tolerance is no larger than the clicks' own error, it may keep
   a few less than it could, or refuse a bare majority. So allow about three times that error.
 - If most of the pairs are in a line or at one spot, and the few good ones elsewhere are far
-  outnumbered by wrong ones, those few may not be found.
+  outnumbered by wrong ones, those few may not be found. You then usually get a wrong map.
+- If a wrong pair agrees with as many others as a good one does, the smaller misses win. So a wrong
+  click in a row of only three may be kept, and a good one left out.
 - The search is in floats. It may leave out a good pair that's next to the horizon, or very far from
   the rest, and a tolerance under about 1e-13 of the targets' size may only suit exact pairs.
 - The sum is least among nearby maps, to within rounding, or else you're refused. Rounding is about
@@ -202,7 +211,9 @@ map takes 10 to 30 times as long. A chain that keeps squeezing the plane gets sl
 since its entries grow by one bit for each halving.
 
 A fit of eight pairs takes about a millisecond, and one of a thousand about 40 ms. Ten thousand, with
-40% of them wrong, take about 0.2 s, which bench/fit.stet measures, and a million about 30 s.
+40% of them wrong, take about 0.2 s, which bench/fit.stet measures, and a million about 30 s. Twelve
+pairs can take a second or two if most sets of them all but agree, as when the far clicks are crowded
+into one pixel, since each set is then fitted in full.
 
 ## What's proved
 The proofs cover calls that return, and assume the claims of `big` and std. A map is held in exact
@@ -242,6 +253,8 @@ These are about the floats that you're given:
   position or the distance isn't finite. A pair is kept exactly when it has a miss, and that miss is
   within the tolerance, if you gave one. **Nothing proves that the map is a good one, or that the
   pairs left out are wrong.**
+- **Copies.** The list of different pairs, which a fit of more than four works from, has each of your
+  pairs once, and no others.
 - **A fit's refusals.** Too few pairs, a bad tolerance and a NaN or an infinity are refused in that
   order, and only when they apply, and the first pair that isn't finite is named with its plane. Four
   pairs get `between`'s map or its refusal. Nothing proves that more than four are ever accepted.
@@ -252,6 +265,7 @@ These panic if they're false:
   corners, matrices, the inverse and composing rest on this check, since `big` doesn't prove its
   `gcd`.
 - Each trimmed vertex is in front of the horizon.
+- With no tolerance, a fit keeps each copy of a pair that it keeps.
 
 A fit of more than four pairs is refused unless these are true, and it's proved that none skips them:
 - Its matrix has an inverse, so what's proved above of every map holds for it too.
@@ -276,6 +290,8 @@ doesn't account for that. This is what refuses a flattened map, and it's only te
 - Fits: that the sum is least, which is compared with an independent model, and that the pairs left
   out have no pull. Also the root mean square, that four pairs have misses of 0, which points are in
   a line, and how many pairs the search keeps.
+- That listing a pair again changes nothing, that every set of up to twelve is tried, and that a
+  flattened map is refused and a steep one given.
 - That no call panics.
 
 `stet prove` on a program that imports the package proves some of these claims again, which takes
