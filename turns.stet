@@ -16,7 +16,7 @@ pub fn Turns.of(pairs: [Pair], tolerance: F64) -> Turns {
     for b in 0..c {
       for a in 0..b {
         after =
-          sure_turn(pairs[a].target, pairs[b].target, pairs[c].target, tolerance) else continue
+          sure_turn([pairs[a].target, pairs[b].target, pairs[c].target], tolerance) else continue
         before = sign_of(turn(sources[a], sources[b], sources[c]))
         three = (u64(1) << a) | (u64(1) << b) | (u64(1) << c)
         if before != -after { turns.kept.push(three) }
@@ -35,10 +35,11 @@ pub fn Turns.rule_out(self, set: u64) -> Bool {
 
 // Returns 1 or -1 for the way that three points turn, or none if moving each by the tolerance might
 // put them in a line.
-fn sure_turn(a: Point, b: Point, c: Point, tolerance: F64) -> Int? {
+fn sure_turn(points: [Point; 3], tolerance: F64) -> Int? {
   // With the largest point last, only the other two's rounding counts.
+  last = points.find_max_by(at => at.max_abs_component()) else panic("there are three")
+  (a, b, c) = (points[(last + 1) % 3], points[(last + 2) % 3], points[last])
   size = max(a.max_abs_component(), b.max_abs_component())
-  if size > c.max_abs_component() { return sure_turn(b, c, a, tolerance) }
 
   (to_b, to_c) = (b / 4 - a / 4, c / 4 - a / 4)  // A quarter can't overflow below.
   longest = max(length(to_b), max(length(to_c), length(to_c - to_b)))
