@@ -139,7 +139,8 @@ The same input always gives the same answer, but a larger set of pairs may agree
   the fit gives the best that it reaches from 19 starts.
 - A steep map is given, unless rounding could account for its least sum. That takes one row of marks
   that looks about 1e12 times smaller than another. If the nearer row is only straight to within
-  rounding, as a slanted one is, it takes about 1e7 times, or about a thousand in survey coordinates.
+  rounding, as a slanted one is, it takes about 1e7 times. It takes less if the clicks' error is as
+  wide as the far row, and then in survey coordinates a thousand times can be enough.
 
 ## Making a map from a matrix
 With rows (a, b, c), (d, e, f) and (g, h, i), the point (x, y) lands at ((ax + by + c) / w,
