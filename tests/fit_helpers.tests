@@ -1,7 +1,16 @@
 // What the tests of fits share.
 import perspective { Fit, Homography, Pair, Point, point }
 import random
-import ../helpers { random_point }
+import ../helpers { pair, pitch, random_point }
+
+// The pitch and five more marks, which is one more than every set is tried of.
+pub const thirteen: List<Pair> = pitch + [
+  pair(0, 34, 274, 519),
+  pair(16.5, 34, 490, 519),
+  pair(5.5, 24.84, 388, 449),
+  pair(5.5, 43.16, 298, 600),
+  pair(43.35, 34, 843, 519),
+]
 
 pub fn takes(map: Homography, from: Point, to: Point) -> Bool {
   map.map_point(from) is some(at) and (at - to).max_abs_component() <= 0.002

@@ -3,7 +3,7 @@ import perspective { Homography, Pair, point }
 import random
 import ../helpers { grid, noisy_pairs, pair, pitch, random_point }
 import ./fit_helpers {
-  expect_truthful, has_misses, left_out, road_clicks, takes, with_targets_swapped,
+  expect_truthful, has_misses, left_out, road_clicks, takes, thirteen, with_targets_swapped,
 }
 
 test "two swapped marks on the pitch are left out" {
@@ -32,6 +32,34 @@ test "a miss that equals the tolerance is kept, and one that's a float over isn'
   fit = Homography.fit(pairs, miss.nextafter(0))
   expect_truthful(fit, pairs, miss.nextafter(0))
   expect left_out(fit).size == 2
+}
+
+// The search allows for its own rounding, so it proposes all thirteen both times.
+test "of thirteen pairs, one that's a float over the tolerance has no pull on the map" {
+  all = Homography.fit(thirteen)
+  largest = all.pairs[12].miss else panic("it's kept")
+  expect all.root_mean_square.is_near(1.033, 0.002) and largest.is_near(2.077, 0.002)
+  expect all.pairs.all(one => one.miss is some(miss) and miss <= largest)
+  expect left_out(Homography.fit(thirteen, largest)).is_empty()
+
+  fit = Homography.fit(thirteen, largest.nextafter(0))
+  expect left_out(fit) == [12] and fit.pairs[12].miss is some(miss) and miss.is_near(2.571, 0.002)
+  expect fit.root_mean_square.is_near(0.843, 0.002)
+  expect fit.map == Homography.fit(thirteen[..12]).map
+}
+
+test "of two sets of one size, the one with the smaller misses is kept" {
+  (marks, worse_miss, root_mean_square) = each((pitch, 7.586, 1.198), (thirteen, 7.184, 1.216))
+  (better, worse) = (pair(94, 34, 1501, 515), pair(94, 34, 1501, 524))
+  expect [better, worse].all(click => left_out(Homography.fit(marks + [click], 3.0)).is_empty())
+
+  pairs = marks + each([better, worse], [worse, better])
+  fit = Homography.fit(pairs, 3.0)
+  expect left_out(fit) is [index]
+    and pairs[index] == worse
+    and fit.pairs[index].miss is some(miss)
+    and miss.is_near(worse_miss, 0.002)
+  expect fit.root_mean_square.is_near(root_mean_square, 0.002)
 }
 
 test "a bad tolerance is refused, after too few pairs and before any other fault" {
