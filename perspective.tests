@@ -67,6 +67,14 @@ test "a composed map has its own horizon" {
   expect flatten.then(flatten.inverse()).map_point(sky) == sky
 }
 
+test "if no point can take both steps, a composed map may have no horizon and nothing in front" {
+  below = [point(0, -2), point(1, -2), point(1, -3), point(0, -3)]
+  sky = [point(2, 8), point(-2, 8), point(-1, 6), point(1, 6)]
+  both = Homography.between(road, square).then(Homography.between(below, sky))
+  expect both.horizon() is none and both.matrix() == [[-0.5, 0, 0], [0, -1, 0], [0, 0, -1]]
+  expect both.map_point(each(point(0, 0), point(0, 8), point(2, 8))) is none
+}
+
 test "a long chain stays short, and gives the exact chain's answers" {
   var rng = random.new(1), chain = Homography.identity(), unrounded = Matrix.identity()
   for _ in 0..60 {

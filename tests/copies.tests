@@ -37,6 +37,15 @@ test "four pairs and a copy give the map of the four, but the copy isn't a fifth
   expect Homography.fit(pairs + [pair(21, 11, 350, 150)], 3.0) fails :disagree
 }
 
+test "refusals count the list as it was given" {
+  four_listed = pitch[..3] + [pitch[0]]
+  expect Homography.fit(four_listed) fails :corners(:in_line(:source, [:first, :second, :fourth]))
+  expect Homography.fit(four_listed + [pitch[0]]) fails :in_line(:source)
+
+  spoiled = List.filled(3, pitch[0]) + pitch[1..5] + [pair(F64.nan(), 0, 0, 0)]
+  expect Homography.fit(spoiled) fails :not_finite(:source, 7)
+}
+
 test "pairs that differ by one float, in any of their numbers, count separately" {
   near = 5e-324
   fifth = each(pair(near, 0, 0, 0), pair(0, near, 0, 0), pair(0, 0, near, 0), pair(0, 0, 0, near))

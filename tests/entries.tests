@@ -1,7 +1,7 @@
 // Maps that are made from the entries of a matrix.
 import perspective { Homography, Line, MatrixError, Point, Segment, Window, point }
 import random
-import ../helpers { Rows, random_corners, square, times }
+import ../helpers { Rows, random_corners, moved, square, times }
 
 // This takes (x, y) to (12x, 12y) / (1 + x), so its horizon is x = -1.
 const tilt: Rows = [[12, 0, 0], [0, 12, 0], [1, 0, 1]]
@@ -79,6 +79,16 @@ test "a loaded map is close to the saved one, and has the same side in front" (s
   for index, corner in source {
     expect is_near(loaded.map_point(corner), target[index], 1e-9)
   }
+}
+
+test "a map whose entries no float holds still maps points, but can't be saved" {
+  map = Homography.between(moved(square, p => p * 1e-300), moved(square, p => p * 1e300))
+  expect map.map_point(point(1e-300, 1e-300)) == point(1e300, 1e300)
+  expect map.matrix() fails :too_large
+
+  rows = map.inverse().matrix()
+  expect rows == [[0, 0, 0], [0, 0, 0], [0, 0, 1]]
+  expect Homography.from_matrix(rows) fails :no_inverse
 }
 
 test "entries may differ in size by any amount" {

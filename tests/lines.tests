@@ -14,6 +14,12 @@ test "a segment in front maps end to end, and one beyond the horizon is hidden" 
   expect flatten().map_segment(Segment { from: point(0, 4), to: point(1, each(4, 9)) }) == :hidden
 }
 
+test "a segment with no length is whole in front, and hidden on the horizon" {
+  expect flatten().map_segment(Segment { from: point(0, 2), to: point(0, 2) })
+    == :whole(Segment { from: point(0.5, 1), to: point(0.5, 1) })
+  expect flatten().map_segment(Segment { from: point(0, 4), to: point(0, 4) }) == :hidden
+}
+
 test "a segment that reaches the horizon runs off to infinity" {
   (near, far) = (point(0, 2), point(0, each(4, 9)))
   ray = Ray { from: point(0.5, 1), direction: point(0, 1) }

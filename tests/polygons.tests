@@ -12,6 +12,14 @@ test "a polygon in front keeps every vertex in order, even a repeated one or one
   expect flatten().map_polygon([], window()) == :whole([])
 }
 
+test "a polygon of one or two vertices is whole if it's all in front, and otherwise hidden" {
+  (near, sky) = (point(0, 2), point(0, 9))
+  expect flatten().map_polygon([near], window()) == :whole([point(0.5, 1)])
+  expect flatten().map_polygon([near, road[1]], window()) == :whole([point(0.5, 1), point(1, 0)])
+  expect flatten().map_polygon([near, sky], window()) == :hidden
+  expect flatten().map_polygon([sky], window()) == :hidden
+}
+
 test "a road that reaches the horizon is trimmed to the window" {
   to_horizon = [road[0], road[1], point(0, 4)]
   past_horizon = [road[0], road[1], point(-4, 8), point(4, 8)]
@@ -104,6 +112,14 @@ test "within a window, a segment is cut at either end, and keeps its direction" 
   expect flatten().map_segment_within(Segment { from: road[0], to: point(0, 4) }, view)
     == Segment { from: point(0, 0), to: point(0, 3) }
   expect flatten().map_segment_within(Segment { from: point(0, 4), to: sky }, view) is none
+}
+
+test "where a shape only touches the window's corner, a segment is a spot and a polygon is hidden" {
+  (map, view) = (Homography.identity(), Window(point(0, 0), point(2, 2)))
+  (from, to) = (point(1, 3), point(3, 1))
+  expect map.map_segment_within(Segment { from, to }, view)
+    == Segment { from: point(2, 2), to: point(2, 2) }
+  expect map.map_polygon_within([from, to, point(3, 3)], view) == :hidden
 }
 
 // Spots in the window have to be covered just as often as the spots that they came from.
