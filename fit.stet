@@ -1,5 +1,5 @@
-// Fitting a map to many pairs. The search is in floats, and only proposes a map. What the caller is
-// told is then measured with that map itself.
+// Fitting a map to many pairs, and the caller's report, which is measured with that map itself.
+// choice.stet chooses the pairs to keep, and least_squares.stet finds their map.
 part of perspective
 
 pub data Fit {
@@ -67,27 +67,6 @@ pub fn Homography.fit(pairs: [Pair], tolerance: F64? = none) -> Fit fails FitErr
   fit
 }
 
-// Fits pairs that are all different. Nothing from here on sees a copy.
-fn fit_different(pairs: [Pair], tolerance: F64?) -> Fit? {
-  claim if result is some(fit) and pairs.size > 4 { fit.map.keeps_enough(pairs, tolerance) }
-
-  if pairs is [a, b, c, d] {
-    return Fit.of(between_pairs(a, b, c, d) catch _ { return none }, pairs, tolerance)
-  }
-
-  if least_squares(pairs) is some(map) {
-    fit = Fit.of(map, pairs, tolerance)
-    if fit.is_all_kept() { return fit }
-  }
-
-  most = try tolerance
-  if pairs.size <= most_for_every_set {
-    best_of_every_set(pairs, most)
-  } else {
-    best_found(pairs, most)
-  }
-}
-
 // Whether each pair has the miss that the map gives it, and is kept just if that's within the
 // tolerance.
 spec fn Fit.is_true_of(self, pairs: [Pair], tolerance: F64?) -> Bool {
@@ -107,69 +86,6 @@ spec fn is_within(miss: F64?, tolerance: F64?) -> Bool {
 spec fn Homography.keeps_enough(self, pairs: [Pair], tolerance: F64?) -> Bool {
   kept = pairs.count(pair => is_within(@miss(pair), tolerance))
   kept >= 5 and 2 * kept > pairs.size
-}
-
-// Up to this many pairs, every set that's large enough is tried.
-const most_for_every_set = 12
-
-// Each set gets the very fit that it would alone, so none that agrees alone can be missed.
-fn best_of_every_set(pairs: [Pair], tolerance: F64) -> Fit? {
-  claim if result is some(fit) { fit.map.keeps_enough(pairs, tolerance) }
-
-  var best: Fit? = none
-  for is_kept in consensus.every_set(pairs, tolerance) {
-    if best is some(found) and found.kept_count() > is_kept.count(kept => kept) { break }
-    if descent.cannot_agree(consensus.chosen(pairs, is_kept), tolerance) { continue }
-    fit = fit_of_set(pairs, tolerance, is_kept) else continue
-    to_beat = best?.root_mean_square else F64.infinity()
-    if fit.kept() == is_kept and fit.root_mean_square < to_beat { best = fit }
-  }
-
-  best
-}
-
-// The first set that the search proposes nearly always holds up, and at once. It may not if a miss
-// is within rounding of the tolerance, or if the set is in a line.
-const most_proposals = 16
-const most_refits = 8
-
-fn best_found(pairs: [Pair], tolerance: F64) -> Fit? {
-  claim if result is some(fit) { fit.map.keeps_enough(pairs, tolerance) }
-
-  var best: Fit? = none
-  for proposal in consensus.search(pairs, tolerance).first_items(most_proposals) {
-    to_beat = best?.kept_count() else 0
-    if proposal.count <= to_beat { break }
-    if confirmed(pairs, tolerance, proposal.is_kept) is some(fit) and fit.kept_count() > to_beat {
-      best = fit
-    }
-  }
-
-  best
-}
-
-// Returns a fit that keeps exactly the pairs that its map was fitted to, starting from a proposal.
-fn confirmed(pairs: [Pair], tolerance: F64, proposal: [Bool]) -> Fit? {
-  claim if result is some(fit) { fit.map.keeps_enough(pairs, tolerance) }
-
-  var is_kept = proposal.list()
-  for _ in 0..most_refits {
-    fit = try fit_of_set(pairs, tolerance, is_kept)
-    if fit.kept() == is_kept { return fit }
-    is_kept = fit.kept()
-  }
-
-  none
-}
-
-// Fits a map to some of the pairs, and measures them all. Returns none unless it keeps enough.
-fn fit_of_set(pairs: [Pair], tolerance: F64, is_chosen: [Bool]) -> Fit? {
-  claim if result is some(fit) { fit.map.keeps_enough(pairs, tolerance) }
-
-  chosen = consensus.chosen(pairs, is_chosen)
-  if pair_lists.plane_in_line(chosen) is not none { return none }
-  fit = Fit.of(try least_squares(chosen), pairs, tolerance)
-  if consensus.is_enough(fit.kept_count(), pairs.size) { fit } else { none }
 }
 
 fn Fit.kept(self) -> List<Bool> { @pairs.map(one => one.is_kept) }
@@ -217,73 +133,4 @@ fn root_mean_square(misses: [F64]) -> F64 {
 fn between_pairs(a: Pair, b: Pair, c: Pair, d: Pair) -> Homography fails CornerError {
   source = [a.source, b.source, c.source, d.source]
   Homography.between(source, [a.target, b.target, c.target, d.target])
-}
-
-// Returns a map at which the sum of all the pairs' squared misses is least, if one can be found.
-fn least_squares(pairs: [Pair]) -> Homography? {
-  // Pairs that match exactly get their exact map, which floats would only come close to.
-  through_four = through_landmarks(pairs)
-  if through_four is some(map) and pairs.all(pair => map.miss(pair) == 0.0) { return map }
-
-  // If the coordinates differ hugely in size, the exact map through four is the better start.
-  [lowest_minimum(pairs), through_four?.polished(pairs)]
-    .filter_map(map => map)
-    .min_by(map => Fit.of(map, pairs, none).root_mean_square)
-}
-
-fn lowest_minimum(pairs: [Pair]) -> Homography? {
-  for estimate in descent.minimums(pairs) {
-    if Homography.invertible(estimate.matrix())?.polished(pairs) is some(map) { return map }
-  }
-
-  none
-}
-
-// Returns a map that takes four well spread pairs to their matches.
-fn through_landmarks(pairs: [Pair]) -> Homography? {
-  marks = (try spread.landmarks(pairs.map(pair => pair.source))).map(index => pairs[index])
-  for d in 3..6 {
-    for c in 2..d {
-      for b in 1..c {
-        for a in 0..b {
-          return between_pairs(marks[a], marks[b], marks[c], marks[d]) catch _ { continue }
-        }
-      }
-    }
-  }
-
-  none
-}
-
-// Fits a second map from this one's images to the targets, and returns the two composed. Those
-// images are right to the last bit, so that takes out what an estimate lost to rounding, as it does
-// near the horizon. A correction that had far to go may need correcting too.
-// Returns none unless the sum is then least.
-fn Homography.polished(self, pairs: [Pair]) -> Homography? {
-  var map = self, rest = try @carried(pairs)
-  for rounds_left in reverse 0..5 {
-    correction = try descent.from_affine(rest)
-    if not correction.is_least { return none }
-    map = try Homography.invertible(map.exact.then(correction.matrix()))
-    rest = try map.carried(pairs)
-    if correction.steps > 1 and rounds_left > 0 { continue }
-    blurs = map.blurs(pairs.map(pair => pair.source), rest.map(pair => pair.source))
-    if descent.is_settled(rest, blurs) { return map }
-  }
-
-  none
-}
-
-// Returns the pairs with each source moved to where it lands.
-fn Homography.carried(self, pairs: [Pair]) -> List<Pair>? {
-  var rest = List<Pair>()
-  for pair in pairs {
-    rest.push(Pair { ..pair, source: try @position(pair.source) })
-  }
-
-  rest
-}
-
-fn Homography.invertible(matrix: Matrix) -> Homography? {
-  if matrix.determinant().is_zero() { none } else { Homography.of(matrix) }
 }

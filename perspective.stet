@@ -8,7 +8,7 @@
 
 pub module
 
-part blur, entries, fit, lines, magnification, polygons
+part blur, choice, entries, fit, least_squares, lines, magnification, polygons
 
 import big { Integer }
 import ./algebra { is_invertible }
