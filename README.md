@@ -266,7 +266,6 @@ These panic if they're false:
   corners, matrices, the inverse and composing rest on this check, since `big` doesn't prove its
   `gcd`.
 - Each trimmed vertex is in front of the horizon.
-- With no tolerance, a fit keeps each copy of a pair that it keeps.
 
 A fit of more than four pairs is refused unless these are true, and it's proved that none skips them:
 - Its matrix has an inverse, so what's proved above of every map holds for it too.

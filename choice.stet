@@ -1,22 +1,42 @@
 // Choosing which pairs a fit keeps. The searches are in floats, and only propose a set. It's taken
-// if the map that's fitted to it keeps just that set.
+// if the map that's fitted to it keeps just that set. The pairs here are all different.
 part of perspective
 
-// Fits pairs that are all different. Nothing from here on sees a copy.
-fn fit_different(pairs: [Pair], tolerance: F64?) -> Fit? {
-  claim if result is some(fit) and pairs.size > 4 { fit.map.keeps_enough(pairs, tolerance) }
+// A map, which of the pairs it keeps, and the root mean square of their misses.
+data Choice { map: Homography, is_kept: List<Bool>, root_mean_square: F64 }
 
-  if pairs is [a, b, c, d] {
-    return Fit.of(between_pairs(a, b, c, d) catch _ { return none }, pairs, tolerance)
+fn Choice.of(take map: Homography, pairs: [Pair], tolerance: F64?) -> Choice {
+  claim identical(result.map, map) and result.is_kept.size == pairs.size
+  claim result.kept_count() == pairs.count(pair => is_within(map.miss(pair), tolerance))
+
+  fits = pairs.map(pair => map.measure(pair, tolerance))
+  misses = fits.filter_map(one => if one.is_kept { one.miss } else { none })
+  Choice { map, is_kept: fits.map(one => one.is_kept), root_mean_square: root_mean_square(misses) }
+}
+
+fn Choice.kept_count(self) -> Int { @is_kept.count(kept => kept) }
+
+// Dividing by the largest first keeps the squares from overflowing or vanishing.
+fn root_mean_square(misses: [F64]) -> F64 {
+  var largest = 0.0
+  for miss in misses { largest = max(largest, miss) }
+
+  if largest == 0 { return 0 }
+  largest * (misses.sum(miss => (miss / largest).powi(2)) / F64(misses.size)).sqrt()
+}
+
+// Takes five pairs or more. With no tolerance there's nothing to choose, and all of them are
+// fitted.
+fn choose(pairs: [Pair], tolerance: F64?) -> Choice? {
+  claim if result is some(choice) and tolerance is not none and pairs.size > 4 {
+    choice.map.keeps_enough(pairs, tolerance)
   }
 
-  if least_squares(pairs) is some(map) {
-    fit = Fit.of(map, pairs, tolerance)
-    if fit.is_all_kept() { return fit }
-  }
-
-  most = try tolerance
-  if pairs.size <= most_for_every_set {
+  of_all = least_squares(pairs).map(map => Choice.of(map, pairs, tolerance))
+  most = tolerance else return of_all
+  if of_all?.kept_count() == pairs.size {
+    of_all
+  } else if pairs.size <= most_for_every_set {
     best_of_every_set(pairs, most)
   } else {
     best_found(pairs, most)
@@ -27,16 +47,16 @@ fn fit_different(pairs: [Pair], tolerance: F64?) -> Fit? {
 const most_for_every_set = 12
 
 // Each set gets the very fit that it would alone, so none that agrees alone can be missed.
-fn best_of_every_set(pairs: [Pair], tolerance: F64) -> Fit? {
-  claim if result is some(fit) { fit.map.keeps_enough(pairs, tolerance) }
+fn best_of_every_set(pairs: [Pair], tolerance: F64) -> Choice? {
+  claim if result is some(choice) { choice.map.keeps_enough(pairs, tolerance) }
 
-  var best: Fit? = none
+  var best: Choice? = none
   for is_kept in consensus.every_set(pairs, tolerance) {
     if best is some(found) and found.kept_count() > is_kept.count(kept => kept) { break }
     if descent.cannot_agree(consensus.chosen(pairs, is_kept), tolerance) { continue }
-    fit = fit_of_set(pairs, tolerance, is_kept) else continue
+    choice = choice_of_set(pairs, tolerance, is_kept) else continue
     to_beat = best?.root_mean_square else F64.infinity()
-    if fit.kept() == is_kept and fit.root_mean_square < to_beat { best = fit }
+    if choice.is_kept == is_kept and choice.root_mean_square < to_beat { best = choice }
   }
 
   best
@@ -47,41 +67,43 @@ fn best_of_every_set(pairs: [Pair], tolerance: F64) -> Fit? {
 const most_proposals = 16
 const most_refits = 8
 
-fn best_found(pairs: [Pair], tolerance: F64) -> Fit? {
-  claim if result is some(fit) { fit.map.keeps_enough(pairs, tolerance) }
+fn best_found(pairs: [Pair], tolerance: F64) -> Choice? {
+  claim if result is some(choice) { choice.map.keeps_enough(pairs, tolerance) }
 
-  var best: Fit? = none
+  var best: Choice? = none
   for proposal in consensus.search(pairs, tolerance).first_items(most_proposals) {
     to_beat = best?.kept_count() else 0
     if proposal.count <= to_beat { break }
-    if confirmed(pairs, tolerance, proposal.is_kept) is some(fit) and fit.kept_count() > to_beat {
-      best = fit
+    if confirmed(pairs, tolerance, proposal.is_kept) is some(choice)
+        and choice.kept_count() > to_beat {
+      best = choice
     }
   }
 
   best
 }
 
-// Returns a fit that keeps exactly the pairs that its map was fitted to, starting from a proposal.
-fn confirmed(pairs: [Pair], tolerance: F64, proposal: [Bool]) -> Fit? {
-  claim if result is some(fit) { fit.map.keeps_enough(pairs, tolerance) }
+// Returns a choice that keeps exactly the pairs that its map was fitted to, starting from a
+// proposal.
+fn confirmed(pairs: [Pair], tolerance: F64, proposal: [Bool]) -> Choice? {
+  claim if result is some(choice) { choice.map.keeps_enough(pairs, tolerance) }
 
   var is_kept = proposal.list()
   for _ in 0..most_refits {
-    fit = try fit_of_set(pairs, tolerance, is_kept)
-    if fit.kept() == is_kept { return fit }
-    is_kept = fit.kept()
+    choice = try choice_of_set(pairs, tolerance, is_kept)
+    if choice.is_kept == is_kept { return choice }
+    is_kept = choice.is_kept
   }
 
   none
 }
 
 // Fits a map to some of the pairs, and measures them all. Returns none unless it keeps enough.
-fn fit_of_set(pairs: [Pair], tolerance: F64, is_chosen: [Bool]) -> Fit? {
-  claim if result is some(fit) { fit.map.keeps_enough(pairs, tolerance) }
+fn choice_of_set(pairs: [Pair], tolerance: F64, is_chosen: [Bool]) -> Choice? {
+  claim if result is some(choice) { choice.map.keeps_enough(pairs, tolerance) }
 
   chosen = consensus.chosen(pairs, is_chosen)
   if pair_lists.plane_in_line(chosen) is not none { return none }
-  fit = Fit.of(try least_squares(chosen), pairs, tolerance)
-  if consensus.is_enough(fit.kept_count(), pairs.size) { fit } else { none }
+  choice = Choice.of(try least_squares(chosen), pairs, tolerance)
+  if consensus.is_enough(choice.kept_count(), pairs.size) { choice } else { none }
 }

@@ -56,16 +56,36 @@ pub fn Homography.fit(pairs: [Pair], tolerance: F64? = none) -> Fit fails FitErr
 
   if pairs.size < 4 { fail :too_few }
   if tolerance is some(most) and not (most.is_finite() and most > 0) { fail :bad_tolerance }
-  if pairs is [a, b, c, d] {
-    return Fit.of(between_pairs(a, b, c, d) catch error { fail :corners(error) }, pairs, tolerance)
+
+  // Exactly four pairs are corners, which `between` checks in the order that they were given.
+  are_corners = pairs.size == 4
+  distinct = if are_corners { copy pairs } else { pair_lists.checked(pairs) }
+  choice = if distinct is [a, b, c, d] {
+    map = between_pairs(a, b, c, d) catch error {
+      fail if are_corners { :corners(error) } else { :disagree }
+    }
+
+    Choice { map, is_kept: List.filled(4, true), root_mean_square: 0 }  // Corners land exactly.
+  } else {
+    choose(distinct, tolerance) else fail :disagree
   }
 
-  pair_lists.check(pairs)
-  found = fit_different(pair_lists.different(pairs), tolerance) else fail :disagree
-  fit = Fit { ..Fit.of(found.map, pairs, tolerance), root_mean_square: found.root_mean_square }
-  if tolerance is none and not fit.is_all_kept() { panic("a copy is kept if its pair is") }
+  fit = Fit.of(choice, pairs, tolerance)
+
+  // With no tolerance, every pair has to be kept, which it isn't if no float holds its miss.
+  if tolerance is none and not are_corners and not fit.is_all_kept() { fail :disagree }
   fit
 }
+
+// Reports on the pairs as they were given, so a copy has its own entry.
+fn Fit.of(take choice: Choice, pairs: [Pair], tolerance: F64?) -> Fit {
+  claim identical(result.map, choice.map) and result.is_true_of(pairs, tolerance)
+
+  fits = pairs.map(pair => choice.map.measure(pair, tolerance))
+  Fit { map: take choice.map, root_mean_square: choice.root_mean_square, pairs: fits }
+}
+
+fn Fit.is_all_kept(self) -> Bool { @pairs.all(one => one.is_kept) }
 
 // Whether each pair has the miss that the map gives it, and is kept just if that's within the
 // tolerance.
@@ -88,23 +108,11 @@ spec fn Homography.keeps_enough(self, pairs: [Pair], tolerance: F64?) -> Bool {
   kept >= 5 and 2 * kept > pairs.size
 }
 
-fn Fit.kept(self) -> List<Bool> { @pairs.map(one => one.is_kept) }
+fn Homography.measure(self, pair: Pair, tolerance: F64?) -> PairFit {
+  claim identical(result.miss, @miss(pair)) and result.is_kept == is_within(result.miss, tolerance)
 
-fn Fit.is_all_kept(self) -> Bool { @pairs.all(one => one.is_kept) }
-
-fn Fit.kept_count(self) -> Int { @pairs.count(one => one.is_kept) }
-
-fn Fit.of(take map: Homography, pairs: [Pair], tolerance: F64?) -> Fit {
-  claim identical(result.map, map) and result.is_true_of(pairs, tolerance)
-  claim result.kept_count() == pairs.count(pair => is_within(map.miss(pair), tolerance))
-
-  fits = pairs.map(pair => {
-    miss = map.miss(pair)
-    PairFit { miss, is_kept: miss is some(size) and size <= (tolerance else F64.infinity()) }
-  })
-
-  misses = fits.filter_map(one => if one.is_kept { one.miss } else { none })
-  Fit { map, root_mean_square: root_mean_square(misses), pairs: fits }
+  miss = @miss(pair)
+  PairFit { miss, is_kept: miss is some(size) and size <= (tolerance else F64.infinity()) }
 }
 
 fn Homography.miss(self, pair: Pair) -> F64? {
@@ -119,15 +127,6 @@ fn Homography.miss(self, pair: Pair) -> F64? {
   offset = (try @position(pair.source)) - pair.target
   miss = offset.x.hypot(offset.y)
   if miss.is_finite() { miss } else { none }
-}
-
-// Dividing by the largest first keeps the squares from overflowing or vanishing.
-fn root_mean_square(misses: [F64]) -> F64 {
-  var largest = 0.0
-  for miss in misses { largest = max(largest, miss) }
-
-  if largest == 0 { return 0 }
-  largest * (misses.sum(miss => (miss / largest).powi(2)) / F64(misses.size)).sqrt()
 }
 
 fn between_pairs(a: Pair, b: Pair, c: Pair, d: Pair) -> Homography fails CornerError {

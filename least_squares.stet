@@ -11,7 +11,7 @@ fn least_squares(pairs: [Pair]) -> Homography? {
   // If the coordinates differ hugely in size, the exact map through four is the better start.
   [lowest_minimum(pairs), through_four?.polished(pairs)]
     .filter_map(map => map)
-    .min_by(map => Fit.of(map, pairs, none).root_mean_square)
+    .min_by(map => Choice.of(map, pairs, none).root_mean_square)
 }
 
 fn lowest_minimum(pairs: [Pair]) -> Homography? {

@@ -50,8 +50,9 @@ pub fn different(pairs: [Pair]) -> List<Pair> {
   sorted
 }
 
-// Fails unless the pairs are finite, and are spread out in both planes.
-pub fn check(pairs: [Pair]) fails FitError {
+// Returns the different pairs, if they're all finite and are spread out in both planes.
+pub fn checked(pairs: [Pair]) -> List<Pair> fails FitError {
+  claim if succeeds { identical(result, different(pairs)) }
   claim (fails :not_finite(_, _)) == pairs.any(pair => not pair.is_finite())
   claim if fails :not_finite(plane, index) { is_first_not_finite(pairs, plane, index) }
   claim succeeds or fails (:not_finite(_, _) | :in_line(_))
@@ -61,7 +62,9 @@ pub fn check(pairs: [Pair]) fails FitError {
   }
 
   // At the very edge of being in a line, the points' order can matter, and a copy mustn't.
-  if plane_in_line(different(pairs)) is some(plane) { fail :in_line(plane) }
+  distinct = different(pairs)
+  if plane_in_line(distinct) is some(plane) { fail :in_line(plane) }
+  distinct
 }
 
 pub spec fn is_first_not_finite(pairs: [Pair], plane: Plane, index: Int) -> Bool {

@@ -1,32 +1,35 @@
 import ./helpers { grid, pitch }
 import ./shapes { point }
 
-test "the grid and the pitch are accepted" { check(each(grid, pitch)) }
+test "the grid and the pitch are accepted" {
+  pairs = each(grid, pitch)
+  expect checked(pairs).size == pairs.size
+}
 
 test "the first pair that isn't finite is named, with its plane" {
   var spoiled = copy grid
   bad = each(F64.nan(), F64.infinity(), -F64.infinity())
   spoiled[7].source.x = bad
-  expect check(spoiled) fails :not_finite(:source, 7)
+  expect checked(spoiled) fails :not_finite(:source, 7)
   spoiled[5].target.y = bad
-  expect check(spoiled) fails :not_finite(:target, 5)
+  expect checked(spoiled) fails :not_finite(:target, 5)
   spoiled[5].source.y = bad
-  expect check(spoiled) fails :not_finite(:source, 5)
+  expect checked(spoiled) fails :not_finite(:source, 5)
 }
 
 test "the plane that's in a line is named, the source first, and after any NaN" {
   line = [point(0.1, 0.3), point(0.2, 0.6), point(0.3, 0.9), point(0.4, 1.2)].list()
   points = line + [point(5, 0), point(5, 0)]
   var lined_up = List.filled_by(6, i => Pair { source: points[i], target: pitch[i].target })
-  expect check(lined_up) fails :in_line(:source)
-  expect check(lined_up.map(pair => Pair {
+  expect checked(lined_up) fails :in_line(:source)
+  expect checked(lined_up.map(pair => Pair {
     source: pair.target,
     target: pair.source,
   })) fails :in_line(:target)
 
-  expect check(points.map(at => Pair { source: at, target: at })) fails :in_line(:source)
+  expect checked(points.map(at => Pair { source: at, target: at })) fails :in_line(:source)
   lined_up[3].target.x = F64.nan()
-  expect check(lined_up) fails :not_finite(:target, 3)
+  expect checked(lined_up) fails :not_finite(:target, 3)
 }
 
 test "the messages say what's wrong" {
