@@ -1,17 +1,12 @@
-// Finds, in floats, a map that makes the sum of some pairs' squared misses least.
-//
-// Once the horizon is chosen, the rest of a map is affine, and `Frame.trend` gives the best one. So
-// only the horizon's two numbers are searched for, by Newton's method. Each step tilts the frame
-// that the last one left, so the formulas are only ever needed at a tilt of 0.
+// Finds, in floats, a map that makes the sum of some pairs' squared misses least. It searches for
+// the horizon by Newton's method, and each step tilts the frame that the last one left.
 import math
 import vectors { Vec3 }
-import ./frames { Axes, Frame, Rows, Trend }
+import ./frames { Axes, Frame, Rows }
 import ./matrix { Matrix }
 import ./pairs { Pair }
+import ./problems { Problem, Trial, rounding_share }
 import ./shapes { Point, point }
-
-// Rounding moves the misses by up to about this share of the targets' spread.
-const rounding_share = 1e-14
 
 // A map whose images are correlated with the targets by less than this has flattened the plane to
 // a line, and only rounding gives it an inverse.
@@ -61,22 +56,22 @@ pub fn Estimate.matrix(self) -> Matrix {
 // Descends from one guess, which is close if the pairs agree well.
 pub fn nearest(pairs: [Pair], most_steps: Int) -> Estimate? {
   problem = Problem.of(pairs)
-  start = try problem.start(pairs)
-  problem.descend(try problem.guess(start), most_steps)
+  start = try problem.start()
+  descend(problem, try guess(problem, start), most_steps)
 }
 
 // Descends from the affine map that fits best, so that the answer has a horizon only if that helps.
 pub fn from_affine(pairs: [Pair]) -> Estimate? {
   problem = Problem.of(pairs)
-  problem.descend(try problem.start(pairs))
+  descend(problem, try problem.start())
 }
 
 // Returns the local minimums that can be found, the lowest first. If some pairs are badly wrong
 // there may be several, or none, so this also starts with a horizon on each of 16 sides.
 pub fn minimums(pairs: [Pair]) -> List<Estimate> {
   problem = Problem.of(pairs)
-  start = problem.start(pairs) else return []
-  var starts: List<Trial?> = [problem.guess(start), start]
+  start = problem.start() else return []
+  var starts: List<Trial?> = [guess(problem, start), start]
   for side in 0..16 {
     angle = F64(side) * math.tau / 16
     toward = point(angle.cos(), angle.sin())
@@ -86,7 +81,7 @@ pub fn minimums(pairs: [Pair]) -> List<Estimate> {
   }
 
   starts
-    .filter_map(trial => problem.descend(try trial))
+    .filter_map(trial => descend(problem, try trial))
     .filter(estimate => estimate.is_least)
     .sorted_by(estimate => estimate.cost)
 }
@@ -96,7 +91,7 @@ pub fn minimums(pairs: [Pair]) -> List<Estimate> {
 // exactly quadratic in the tilt, so it takes no descent to see that the first is always the larger.
 pub fn cannot_agree(pairs: [Pair], tolerance: F64) -> Bool {
   problem = Problem.of(pairs)
-  start = problem.start(pairs) else return false
+  start = problem.start() else return false
 
   // This allows for rounding in the squares, in leveling thin sources, and in the images.
   stretch = max(start.frame.rows.x.max_abs_component(), start.frame.rows.y.max_abs_component())
@@ -114,7 +109,7 @@ pub fn cannot_agree(pairs: [Pair], tolerance: F64) -> Bool {
 // levels off and rounding is magnified, until a dip that rounding made looks like a minimum.
 pub fn is_settled(pairs: [Pair], blurs: [F64]) -> Bool {
   problem = Problem.of(pairs)
-  trial = problem.start(pairs) else return false
+  trial = problem.start() else return false
   scale = problem.target.scale.x
   var sum = 0.0, doubt = 0.0  // The doubt is well over what rounding can do to the sum.
   for index, pair in pairs {
@@ -132,175 +127,70 @@ pub fn is_settled(pairs: [Pair], blurs: [F64]) -> Bool {
     and sum - (trial.cost - model.gain(tilt)) < doubt
 }
 
-// `goals` are the targets in their axes, and `spread` is the root of the sum of their squares.
-data Problem { source: Axes, target: Axes, goals: List<Point>, spread: F64 }
-
-// A horizon, with the map that's best for it.
-data Trial { frame: Frame, trend: Trend, cost: F64 }
-
-fn Problem.of(pairs: [Pair]) -> Problem {
-  targets = pairs.map(pair => pair.target)
-  target = Axes.around(targets).squared()
-  goals = targets.map(at => target.apply(at))
-  Problem {
-    source: Axes.around(pairs.map(pair => pair.source)),
-    target,
-    spread: goals.sum(goal => goal.length_squared()).sqrt(),
-    goals,
-  }
-}
-
-fn Problem.start(self, pairs: [Pair]) -> Trial? {
-  @trial(try Frame.of(pairs.map(pair => @source.apply(pair.source))))
-}
-
-fn Problem.tilted(self, trial: Trial, tilt: Point) -> Trial? {
-  @trial(try trial.frame.tilted(tilt))
-}
-
-fn Problem.trial(self, take frame: Frame) -> Trial {
-  trend = frame.trend(index => @goals[index])
-  var cost = 0.0
-  for index, at in frame.points { cost += (trend.apply(at) - @goals[index]).length_squared() }
-
-  Trial { frame, trend, cost }
-}
-
 // Multiplying each miss by its point's weight makes the problem linear, so one step solves that.
 // It's exact for pairs that match exactly. Its horizon is pulled back if it would cut off a point.
-fn Problem.guess(self, start: Trial) -> Trial? {
-  model = @model(start, :weighted)
+fn guess(problem: Problem, start: Trial) -> Trial? {
+  model = problem.model(start, :weighted)
   tilt = model.along_axes((slope, curvature) => if curvature > 0 { -slope / curvature } else { 0 })
   weight = start.frame.least_weight(tilt)
   frame = try start.frame.tilted(if weight > 0 { tilt } else { tilt * (0.5 / (1 - weight)) })
-  @trial(try frame.leveled())
+  problem.trial(try frame.leveled())
 }
 
-fn Problem.descend(self, take start: Trial, most_steps: Int = 200) -> Estimate {
+fn descend(problem: Problem, take start: Trial, most_steps: Int = 200) -> Estimate {
   var trial = start
   for steps in 0..most_steps {
-    model = @model(trial, :true_misses)
+    model = problem.model(trial, :true_misses)
 
     // Where the sum curves downward, as at a saddle, there's a lower one either way.
     tilt = model.along_axes((slope, curvature) => {
       if slope.abs() < curvature { -slope / curvature } else { F64.copysign(1, -slope) }
     })
 
-    noise = rounding_share * @spread
+    noise = rounding_share * problem.spread
     if model.gain(tilt) <= noise * trial.cost.sqrt() {
       // The gain also dies away as the horizon closes in on a point, but there the step stays long.
       if trial.frame.is_slight(tilt) {
-        return @estimate(@tilted(trial, tilt) else trial, steps, true)
+        return estimate_of(problem, problem.tilted(trial, tilt) else trial, steps, true)
       }
 
-      if trial.cost > noise * noise { return @estimate(trial, steps, false) }
-      return @estimate(@improved(trial, tilt) else trial, steps, true)
+      if trial.cost > noise * noise { return estimate_of(problem, trial, steps, false) }
+      return estimate_of(problem, improved(problem, trial, tilt) else trial, steps, true)
     }
 
-    trial = @improved(trial, tilt) else return @estimate(trial, steps, false)
+    trial = improved(problem, trial, tilt) else return estimate_of(problem, trial, steps, false)
   }
 
-  @estimate(trial, most_steps, false)
+  estimate_of(problem, trial, most_steps, false)
 }
 
 // Halves a step until it helps. It mustn't jump to the horizon's edge, where it would be stuck.
-fn Problem.improved(self, trial: Trial, full_tilt: Point) -> Trial? {
+fn improved(problem: Problem, trial: Trial, full_tilt: Point) -> Trial? {
   for halvings in 0..30 {
     tilt = full_tilt * F64.ldexp(1, -halvings)
-    if trial.frame.least_weight(tilt) > 0.1
-        and @tilted(trial, tilt) is some(next)
-        and next.cost < trial.cost {
-      return next
-    }
+    next = problem.tilted(trial, tilt, margin: 0.1) else continue
+    if next.cost < trial.cost { return next }
   }
 
   none
 }
 
-fn Problem.estimate(self, trial: Trial, steps: Int, has_converged: Bool) -> Estimate {
+fn estimate_of(problem: Problem, trial: Trial, steps: Int, has_converged: Bool) -> Estimate {
   rows = trial.trend.after(trial.frame.rows)
-  is_least = has_converged and rows.is_finite() and not @is_flat(trial)
-  Estimate { source: @source, rows, target: @target, cost: trial.cost, steps, is_least }
+  is_least = has_converged and rows.is_finite() and not is_flat(problem, trial)
+  Estimate {
+    source: problem.source,
+    rows,
+    target: problem.target,
+    cost: trial.cost,
+    steps,
+    is_least,
+  }
 }
 
-fn Problem.is_flat(self, trial: Trial) -> Bool {
-  axes = Axes.around(@goals)
-  level = Frame.of(@goals.map(goal => axes.apply(goal))) else return true
+fn is_flat(problem: Problem, trial: Trial) -> Bool {
+  axes = Axes.around(problem.goals)
+  level = Frame.of(problem.goals.map(goal => axes.apply(goal))) else return true
   trend = trial.frame.trend(index => level.points[index])
   not (trend.per_x.cross(trend.per_y).abs() > least_correlation)
-}
-
-// How a sum changes with a small tilt, along two directions in which it changes independently.
-data Model { steepest: Parabola, flattest: Parabola }
-
-// A tilt of t times the direction changes the sum by 2 t × slope + t² × curvature.
-data Parabola { direction: Point, slope: F64, curvature: F64 }
-
-type Sum = true_misses | weighted
-
-fn Problem.model(self, trial: Trial, sum: Sum) -> Model {
-  points = trial.frame.points
-  errors = List.filled_by(points.size, index => trial.trend.apply(points[index]) - @goals[index])
-
-  // A tilt moves each image in proportion to its lever. The affine part takes up the trend of those
-  // moves, and subtracting that here, and not from the sums, keeps what's left accurate.
-  levers = List.filled_by(points.size, index => {
-    @goals[index] - trial.trend.center + errors[index] * (if sum is :weighted { 0.0 } else { 2.0 })
-  })
-
-  x_trend = trial.frame.trend(index => levers[index] * points[index].x)
-  y_trend = trial.frame.trend(index => levers[index] * points[index].y)
-  var slope = Point.zero(), xx = 0.0, xy = 0.0, yy = 0.0
-  for index, at in points {
-    (lever, error) = (levers[index], errors[index])
-    (by_x, by_y) = (lever * at.x - x_trend.apply(at), lever * at.y - y_trend.apply(at))
-    squared = if sum is :weighted { 0.0 } else { error.length_squared() }
-    slope += at * squared - point(error.dot(by_x), error.dot(by_y))
-    xx += by_x.dot(by_x) - squared * at.x * at.x
-    xy += by_x.dot(by_y) - squared * at.x * at.y
-    yy += by_y.dot(by_y) - squared * at.y * at.y
-  }
-
-  var model = Model.of(slope, xx, xy, yy)
-
-  // For a steep map, the lesser curvature is lost in the rounding of those sums, so it gets its
-  // own.
-  if model.flattest.curvature.abs() < model.steepest.curvature * 1e-8 {
-    way = model.flattest.direction
-    model.flattest.curvature = 0
-    for index, at in points {
-      moved = levers[index] * way.dot(at) - x_trend.apply(at) * way.x - y_trend.apply(at) * way.y
-      squared = if sum is :weighted { 0.0 } else { errors[index].length_squared() }
-      model.flattest.curvature += moved.dot(moved) - squared * way.dot(at).powi(2)
-    }
-  }
-
-  model
-}
-
-// Takes the slope and the matrix of curvatures in the frame's own axes.
-fn Model.of(slope: Point, xx: F64, xy: F64, yy: F64) -> Model {
-  (mean, half) = ((xx + yy) / 2, (xx - yy) / 2)
-  gap = half.hypot(xy)
-  longer = half.abs() + gap
-  toward = if half >= 0 { point(longer, xy) } else { point(xy, longer) }
-  first = if longer > 0 { (toward / longer).normalize_or_zero() } else { point(1, 0) }
-  second = first.perpendicular()
-  Model {
-    steepest: Parabola { direction: first, slope: slope.dot(first), curvature: mean + gap },
-    flattest: Parabola { direction: second, slope: slope.dot(second), curvature: mean - gap },
-  }
-}
-
-fn Model.gain(self, tilt: Point) -> F64 {
-  [@steepest, @flattest].sum(one => {
-    length = tilt.dot(one.direction)
-    -length * (2 * one.slope + length * one.curvature)
-  })
-}
-
-// Adds up a step along each of the two directions, given the slope and the curvature there.
-fn Model.along_axes(self, step: fn(F64, F64) -> F64) -> Point {
-  @steepest.direction * step(@steepest.slope, @steepest.curvature)
-    + @flattest.direction * step(@flattest.slope, @flattest.curvature)
 }

@@ -1,5 +1,5 @@
 import random
-import ./helpers { grid, noisy_pairs, pair, pitch, random_point }
+import ./helpers { grid, noisy_pairs, pair, pitch }
 
 test "the pitch's misses are found from every start" {
   misses = [1.550, 0.563, 0.211, 0.514, 1.031, 1.431, 1.263, 0.620]
@@ -15,16 +15,6 @@ test "the guess alone matches exact pairs, and gives no miss beyond the horizon"
   estimate = nearest(grid, 0) else panic("the grid isn't a line")
   expect grid.all(one => estimate.miss(one) < 1e-9)
   expect estimate.miss(pair(-2, 1, 24, -12)) == F64.infinity()
-}
-
-test "the model has the sum's slope and curvature, even if the misses are large" (seed: u32) {
-  var rng = random.new(seed)
-  wrong = pitch.map(one => Pair { ..one, target: one.target + random_point(edit rng, 400) })
-  problem = Problem.of(wrong)
-  start = problem.start(wrong) else panic("the pitch isn't a line")
-  tilt = random_point(edit rng, 1e-4)
-  next = problem.tilted(start, tilt) else panic("the tilt is small")
-  expect problem.model(start, :true_misses).gain(tilt).is_near(start.cost - next.cost, 1e-10)
 }
 
 test "pairs that would fold the picture have no minimum" {

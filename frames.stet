@@ -53,9 +53,9 @@ pub fn Frame.of(take points: List<Point>) -> Frame? {
 }
 
 // Divides each point by its weight, 1 + tilt · point, which moves the horizon and nothing else that
-// matters. Returns none unless every point stays in front.
-pub fn Frame.tilted(self, tilt: Point) -> Frame? {
-  if not (@least_weight(tilt) > 0) { return none }
+// matters. Returns none unless every weight is above the margin, so every point stays in front.
+pub fn Frame.tilted(self, tilt: Point, margin: F64 = 0) -> Frame? {
+  if not (@least_weight(tilt) > margin) { return none }
   points = @points.map(at => at / (1 + tilt.dot(at)))
   Frame {
     points,
