@@ -43,25 +43,6 @@ fn choose(pairs: [Pair], tolerance: F64?) -> Choice? {
   }
 }
 
-// Up to this many pairs, every set that's large enough is tried.
-const most_for_every_set = 12
-
-// Each set gets the very fit that it would alone, so none that agrees alone can be missed.
-fn best_of_every_set(pairs: [Pair], tolerance: F64) -> Choice? {
-  claim if result is some(choice) { choice.map.keeps_enough(pairs, tolerance) }
-
-  var best: Choice? = none
-  for is_kept in consensus.every_set(pairs, tolerance) {
-    if best is some(found) and found.kept_count() > is_kept.count(kept => kept) { break }
-    if descent.cannot_agree(consensus.chosen(pairs, is_kept), tolerance) { continue }
-    choice = choice_of_set(pairs, tolerance, is_kept) else continue
-    to_beat = best?.root_mean_square else F64.infinity()
-    if choice.is_kept == is_kept and choice.root_mean_square < to_beat { best = choice }
-  }
-
-  best
-}
-
 // The first set that the search proposes nearly always holds up, and at once. It may not if a miss
 // is within rounding of the tolerance, or if the set is in a line.
 const most_proposals = 16

@@ -4,7 +4,6 @@ import random
 import ./descent { Estimate }
 import ./pairs { Pair, plane_in_line }
 import ./shapes { Point }
-import ./turns { Turns }
 
 // Pairs that agree seldom take this many steps. For others, a rough map is enough to show which to
 // drop.
@@ -29,16 +28,6 @@ pub fn search(pairs: [Pair], tolerance: F64) -> List<Agreement> {
   search.try_draws(draws, rounds)
   search.grow(search.rounds + rounds)
   search.found.filter(one => is_enough(one.count, pairs.size)).sorted_by(one => one.rank())
-}
-
-// Returns every set that's large enough, the largest first, but for those whose turns can't agree.
-pub fn every_set(pairs: [Pair], tolerance: F64) -> List<List<Bool>> {
-  (total, turns) = (pairs.size, Turns.of(pairs, tolerance))
-  List
-    .filled_by(1 << total, bits => u64(bits))
-    .filter(bits => is_enough(bits.count_ones(), total) and not turns.rule_out(bits))
-    .sorted_by(bits => -bits.count_ones())
-    .map(bits => List.filled_by(total, index => ((bits >> index) & 1) == 1))
 }
 
 // Any four pairs make a map, so it takes a fifth to agree with it.

@@ -86,24 +86,6 @@ pub fn minimums(pairs: [Pair]) -> List<Estimate> {
     .sorted_by(estimate => estimate.cost)
 }
 
-// If this is true, no map at all has every miss within the tolerance. If one did, its `:weighted`
-// sum would be at most the tolerance squared times the sum of its squared weights. Both sums are
-// exactly quadratic in the tilt, so it takes no descent to see that the first is always the larger.
-pub fn cannot_agree(pairs: [Pair], tolerance: F64) -> Bool {
-  problem = Problem.of(pairs)
-  start = problem.start() else return false
-
-  // This allows for rounding in the squares, in leveling thin sources, and in the images.
-  stretch = max(start.frame.rows.x.max_abs_component(), start.frame.rows.y.max_abs_component())
-  slack = (1e-6 + rounding_share * stretch) * problem.spread + rounding_share
-
-  // In a level frame, the mean squared weight is 1 + tilt · tilt.
-  allowed = F64(pairs.size) * (tolerance * problem.target.scale.x + slack).powi(2)
-  model = problem.model(start, :weighted)
-  gain = [model.steepest, model.flattest].sum(one => one.slope.powi(2) / (one.curvature - allowed))
-  model.flattest.curvature > allowed and start.cost - gain > allowed
-}
-
 // Whether the sum is least with the sources left just where they are, given how far rounding may
 // have moved each one. A descent can't tell that for itself. As it flattens the plane, the sum
 // levels off and rounding is magnified, until a dip that rounding made looks like a minimum.

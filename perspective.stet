@@ -8,7 +8,7 @@
 
 pub module
 
-part blur, choice, entries, fit, least_squares, lines, magnification, polygons
+part blur, choice, entries, every_set, fit, least_squares, lines, magnification, polygons
 
 import big { Integer }
 import ./algebra { is_invertible }
@@ -19,6 +19,7 @@ import ./exact { Vector, quotient, sign_of }
 import ./maps
 import ./matrix { Matrix }
 import ./pairs as pair_lists
+import ./problems { Problem, rounding_share }
 import ./quads
 import ./quick { QuickMatrix }
 import ./rounding
