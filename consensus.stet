@@ -57,7 +57,7 @@ type Search {
   found: List<Agreement> = [],
   rounds: Int = 0,
   retries: Int,       // How many more sets may be fitted from every start.
-  to_match: Int = 0,  // The size of the largest set that's been found with a clear minimum.
+  to_match: Int = 0,  // The size of the largest set that's been found with a likely minimum.
 }
 
 // Draws maps through four pairs at a time, and settles those that the most pairs agree with. If
@@ -160,8 +160,8 @@ fn Search.settle(edit self, take start: List<Bool>) {
 
     if next == is_kept {
       cost = kept.sum(pair => (estimate.miss(pair) / @tolerance).powi(2))
-      if estimate.is_clear_of(kept) { @to_match = max(@to_match, kept.size) }
-      if estimate.is_least {
+      if estimate.outlook is :likely { @to_match = max(@to_match, kept.size) }
+      if estimate.outlook is not :hopeless {
         @found.push(Agreement { is_kept, count: kept.size, cost, estimate })
       }
 
@@ -177,10 +177,10 @@ fn Search.settle(edit self, take start: List<Bool>) {
 fn Search.fit(edit self, kept: [Pair]) -> Estimate? {
   estimate = try descent.nearest(kept, most_steps)
   could_win = kept.size >= @to_match and is_enough(kept.size, @pairs.size)
-  if not could_win or @retries == 0 or estimate.is_clear_of(kept) { return estimate }
+  if not could_win or @retries == 0 or estimate.outlook is :likely { return estimate }
   @retries -= 1
   if plane_in_line(kept) is not none { return estimate }
-  descent.minimums(kept).first_where(one => one.is_clear_of(kept)) else estimate
+  descent.minimums(kept).first_where(one => one.outlook is :likely) else estimate
 }
 
 fn fingerprint(is_kept: [Bool]) -> u64 {

@@ -8,7 +8,7 @@ import ./shapes { NumberError, Point }
 // Three corners count as in a line if changing their coordinates by about 2^-50 of their size would
 // put them in one. Decimals such as 0.1 and 0.3 are rounded before they get here, and a map that
 // was built from that rounding would be noise.
-const trusted_bits = 50
+pub const in_line_bits = 50
 
 pub type Plane = source | target
 
@@ -148,8 +148,8 @@ pub fn is_in_line(a: Vector, b: Vector, c: Vector) -> Bool {
   claim result == quads.is_nearly_in_line(a.value(), b.value(), c.value())
 
   leeway = sway(a, b, c).add(sway(b, c, a)).add(sway(c, a, b))
-  proof big.power_of_two_is_shift(trusted_bits)
-  turn(a, b, c).magnitude.compare(leeway.shr(trusted_bits)) <= 0
+  proof big.power_of_two_is_shift(in_line_bits)
+  turn(a, b, c).magnitude.compare(leeway.shr(in_line_bits)) <= 0
 }
 
 // Adds up each of a corner's coordinates' size, times how fast the turn changes with it.

@@ -1,16 +1,12 @@
 // Finds, in floats, a map that makes the sum of some pairs' squared misses least. It searches for
 // the horizon by Newton's method, and each step tilts the frame that the last one left.
 import math
-import vectors { Vec3 }
-import ./frames { Axes, Frame, Rows }
+import ./frames { Axes, Rows }
 import ./matrix { Matrix }
+import ./minimum { Outlook }
 import ./pairs { Pair }
 import ./problems { Problem, Trial, rounding_share }
 import ./shapes { Point, point }
-
-// A map whose images are correlated with the targets by less than this has flattened the plane to
-// a line, and only rounding gives it an inverse.
-const least_correlation = 1e-9
 
 pub data Estimate {
   // The map applies `source`, then `rows`, and then undoes `target`.
@@ -19,10 +15,9 @@ pub data Estimate {
   target: Axes,
   // The sum of the squared misses, in the target's axes.
   cost: F64,
+  // How many steps the descent took, not counting a last one that gained next to nothing.
   steps: Int,
-  // If this is false, the descent ran out of steps, or was flattening the plane. If it's true,
-  // `is_settled` still has the last word.
-  is_least: Bool,
+  outlook: Outlook,
 }
 
 // Returns infinity if the pair has no miss.
@@ -34,18 +29,6 @@ pub inline fn Estimate.miss(self, pair: Pair) -> F64 {
   length = if offset.length() > 1e-150 { offset.length() } else { offset.x.hypot(offset.y) }
   miss = length / @target.scale.x
   if miss.is_nan() { F64.infinity() } else { miss }
-}
-
-// Whether this is a minimum whose horizon stays clear of the pairs that it was fitted to. One
-// that's steeper is more often a dip that rounding made, on the way to flattening the plane.
-pub fn Estimate.is_clear_of(self, pairs: [Pair]) -> Bool {
-  var least = F64.infinity(), most = 0.0
-  for pair in pairs {
-    weight = @rows.w.dot(Vec3.of(@source.apply(pair.source), 1))
-    (least, most) = (min(least, weight), max(most, weight))
-  }
-
-  @is_least and least > most * 1e-6
 }
 
 // The three steps are multiplied exactly, so a distant origin costs no precision.
@@ -66,8 +49,8 @@ pub fn from_affine(pairs: [Pair]) -> Estimate? {
   descend(problem, try problem.start())
 }
 
-// Returns the local minimums that can be found, the lowest first. If some pairs are badly wrong
-// there may be several, or none, so this also starts with a horizon on each of 16 sides.
+// Returns what look like local minimums, the lowest first. If some pairs are badly wrong there may
+// be several, or none, so this also starts with a horizon on each of 16 sides.
 pub fn minimums(pairs: [Pair]) -> List<Estimate> {
   problem = Problem.of(pairs)
   start = problem.start() else return []
@@ -82,31 +65,8 @@ pub fn minimums(pairs: [Pair]) -> List<Estimate> {
 
   starts
     .filter_map(trial => descend(problem, try trial))
-    .filter(estimate => estimate.is_least)
+    .filter(estimate => estimate.outlook is not :hopeless)
     .sorted_by(estimate => estimate.cost)
-}
-
-// Whether the sum is least with the sources left just where they are, given how far rounding may
-// have moved each one. A descent can't tell that for itself. As it flattens the plane, the sum
-// levels off and rounding is magnified, until a dip that rounding made looks like a minimum.
-pub fn is_settled(pairs: [Pair], blurs: [F64]) -> Bool {
-  problem = Problem.of(pairs)
-  trial = problem.start() else return false
-  scale = problem.target.scale.x
-  var sum = 0.0, doubt = 0.0  // The doubt is well over what rounding can do to the sum.
-  for index, pair in pairs {
-    miss = ((pair.source - pair.target) * scale).length()
-    blur = blurs[index] * scale + rounding_share / 10 * problem.spread
-    sum += miss * miss
-    doubt += 16 * blur * (miss + blur)
-  }
-
-  // The sum has to curve up both ways by more than that, from a bottom that's right here.
-  model = problem.model(trial, :true_misses)
-  tilt = model.along_axes((slope, curvature) => -slope / curvature)
-  model.flattest.curvature > doubt
-    and trial.frame.is_slight(tilt)
-    and sum - (trial.cost - model.gain(tilt)) < doubt
 }
 
 // Multiplying each miss by its point's weight makes the problem linear, so one step solves that.
@@ -159,20 +119,13 @@ fn improved(problem: Problem, trial: Trial, full_tilt: Point) -> Trial? {
 
 fn estimate_of(problem: Problem, trial: Trial, steps: Int, has_converged: Bool) -> Estimate {
   rows = trial.trend.after(trial.frame.rows)
-  is_least = has_converged and rows.is_finite() and not is_flat(problem, trial)
+  outlook = minimum.outlook(problem, trial, rows, has_converged)
   Estimate {
     source: problem.source,
     rows,
     target: problem.target,
     cost: trial.cost,
     steps,
-    is_least,
+    outlook,
   }
-}
-
-fn is_flat(problem: Problem, trial: Trial) -> Bool {
-  axes = Axes.around(problem.goals)
-  level = Frame.of(problem.goals.map(goal => axes.apply(goal))) else return true
-  trend = trial.frame.trend(index => level.points[index])
-  not (trend.per_x.cross(trend.per_y).abs() > least_correlation)
 }

@@ -5,7 +5,7 @@ test "the pitch's misses are found from every start" {
   found = minimums(pitch) + [nearest(pitch, 10), from_affine(pitch)].filter_map(one => one)
   expect found.size == 20
   for estimate in found {
-    expect estimate.is_least
+    expect estimate.outlook is :likely
     for index, one in pitch { expect estimate.miss(one).is_near(misses[index], 0.002) }
   }
 }

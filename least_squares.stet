@@ -1,5 +1,5 @@
 // Fitting a map to a set of pairs, all of which are kept. A descent in floats proposes the map,
-// which is then held exactly and polished.
+// which is then held exactly and polished. minimum.stet has the checks that it meets on the way.
 part of perspective
 
 // Returns a map at which the sum of all the pairs' squared misses is least, if one can be found.
@@ -38,20 +38,26 @@ fn through_landmarks(pairs: [Pair]) -> Homography? {
   none
 }
 
+// One or two corrections are usual. The limit is for pairs whose images are rounded so much that
+// every correction finds something to do.
+const most_corrections = 5
+
 // Fits a second map from this one's images to the targets, and returns the two composed. Those
 // images are right to the last bit, so that takes out what an estimate lost to rounding, as it does
-// near the horizon. A correction that had far to go may need correcting too.
-// Returns none unless the sum is then least.
+// near the horizon. Returns none unless the sum is then least.
 fn Homography.polished(self, pairs: [Pair]) -> Homography? {
-  var map = self, rest = try @carried(pairs)
-  for rounds_left in reverse 0..5 {
-    correction = try descent.from_affine(rest)
-    if not correction.is_least { return none }
+  var map = self, carried = try @carried(pairs)
+  for round in 1..=most_corrections {
+    correction = try descent.from_affine(carried)
+    if correction.outlook is :hopeless { return none }
     map = try Homography.invertible(map.exact.then(correction.matrix()))
-    rest = try map.carried(pairs)
-    if correction.steps > 1 and rounds_left > 0 { continue }
-    blurs = map.blurs(pairs.map(pair => pair.source), rest.map(pair => pair.source))
-    if descent.is_settled(rest, blurs) { return map }
+    carried = try map.carried(pairs)
+
+    // From close by, Newton's method needs one step at most. A correction that took more had far to
+    // go, so it lost to rounding as the estimate did, and is corrected in turn.
+    had_far_to_go = correction.steps > 1
+    if had_far_to_go and round < most_corrections { continue }
+    if minimum.is_least(pairs, carried, at => map.position(at)) { return map }
   }
 
   none

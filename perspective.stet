@@ -8,7 +8,7 @@
 
 pub module
 
-part blur, choice, entries, every_set, fit, least_squares, lines, magnification, polygons
+part choice, entries, every_set, fit, least_squares, lines, magnification, polygons
 
 import big { Integer }
 import ./algebra { is_invertible }
@@ -18,6 +18,7 @@ import ./descent { Estimate }
 import ./exact { Vector, quotient, sign_of }
 import ./maps
 import ./matrix { Matrix }
+import ./minimum
 import ./pairs as pair_lists
 import ./problems { Problem, rounding_share }
 import ./quads
