@@ -1,7 +1,7 @@
 // Finds, in floats, a map that makes the sum of some pairs' squared misses least. It searches for
 // the horizon by Newton's method, and each step tilts the frame that the last one left.
 import math
-import ./frames { Axes, Rows }
+import ./frames { Axes, FloatMatrix }
 import ./matrix { Matrix }
 import ./minimum { Outlook }
 import ./pairs { Pair }
@@ -11,7 +11,7 @@ import ./shapes { Point, point }
 pub data Estimate {
   // The map applies `source`, then `rows`, and then undoes `target`.
   source: Axes,
-  rows: Rows,
+  rows: FloatMatrix,
   target: Axes,
   // The sum of the squared misses, in the target's axes.
   cost: F64,

@@ -5,7 +5,7 @@ import ./matrix { Matrix }
 import ./shapes { Point, point }
 
 // A matrix in floats, by rows, as `Matrix` is in integers.
-pub data Rows { x: Vec3<F64>, y: Vec3<F64>, w: Vec3<F64> }
+pub data FloatMatrix { x: Vec3<F64>, y: Vec3<F64>, w: Vec3<F64> }
 
 // Scales each axis by a power of two, and then moves the origin.
 pub data Axes { scale: Point, origin: Point }
@@ -32,8 +32,8 @@ pub fn Axes.squared(self) -> Axes {
 
 pub inline fn Axes.apply(self, at: Point) -> Point { at.times(@scale) - @origin }
 
-pub fn Axes.rows(self) -> Rows {
-  Rows {
+pub fn Axes.rows(self) -> FloatMatrix {
+  FloatMatrix {
     x: Vec3 { x: @scale.x, y: 0, z: -@origin.x },
     y: Vec3 { x: 0, y: @scale.y, z: -@origin.y },
     w: Vec3 { x: 0, y: 0, z: 1 },
@@ -42,7 +42,7 @@ pub fn Axes.rows(self) -> Rows {
 
 // Some points after a map, and that map's matrix. The points are *level*: their coordinates have a
 // mean of 0 and a mean square of 1, and are uncorrelated.
-pub type Frame { pub readonly points: List<Point>, pub readonly rows: Rows }
+pub type Frame { pub readonly points: List<Point>, pub readonly rows: FloatMatrix }
 
 // Returns none if the points are in a line, as far as floats can tell.
 pub fn Frame.of(take points: List<Point>) -> Frame? {
@@ -59,7 +59,7 @@ pub fn Frame.tilted(self, tilt: Point, margin: F64 = 0) -> Frame? {
   points = @points.map(at => at / (1 + tilt.dot(at)))
   Frame {
     points,
-    rows: Rows { ..@rows, w: @rows.w + @rows.x * tilt.x + @rows.y * tilt.y },
+    rows: FloatMatrix { ..@rows, w: @rows.w + @rows.x * tilt.x + @rows.y * tilt.y },
   }.leveled()
 }
 
@@ -94,7 +94,10 @@ pub fn Frame.leveled(take self) -> Frame? {
   for edit at in points { at = at.times(stretch) }
 
   (x, y) = (@rows.x - @rows.w * center.x, @rows.y - @rows.w * center.y)
-  Frame { points, rows: Rows { x: x * stretch.x, y: (y - x * slope) * stretch.y, w: @rows.w } }
+  Frame {
+    points,
+    rows: FloatMatrix { x: x * stretch.x, y: (y - x * slope) * stretch.y, w: @rows.w },
+  }
 }
 
 // An affine map, as where it takes the origin and what a step along each axis adds.
@@ -118,8 +121,8 @@ pub inline fn Frame.trend(self, value: fn(Int) -> Point) -> Trend {
 pub inline fn Trend.apply(self, at: Point) -> Point { @center + @per_x * at.x + @per_y * at.y }
 
 // Returns the matrix that applies `first` and then this map.
-pub fn Trend.after(self, first: Rows) -> Rows {
-  Rows {
+pub fn Trend.after(self, first: FloatMatrix) -> FloatMatrix {
+  FloatMatrix {
     x: first.x * @per_x.x + first.y * @per_y.x + first.w * @center.x,
     y: first.x * @per_x.y + first.y * @per_y.y + first.w * @center.y,
     w: first.w,
@@ -127,16 +130,16 @@ pub fn Trend.after(self, first: Rows) -> Rows {
 }
 
 // Returns none on or beyond the horizon.
-pub inline fn Rows.apply(self, at: Point) -> Point? {
+pub inline fn FloatMatrix.apply(self, at: Point) -> Point? {
   column = Vec3.of(at, 1)
   weight = @w.dot(column)
   if weight > 0 { point(@x.dot(column), @y.dot(column)) / weight } else { none }
 }
 
-pub fn Rows.is_finite(self) -> Bool { @x.is_finite() and @y.is_finite() and @w.is_finite() }
+pub fn FloatMatrix.is_finite(self) -> Bool { @x.is_finite() and @y.is_finite() and @w.is_finite() }
 
 // Returns the same map in integers. The entries have to be finite.
-pub fn Rows.exact(self) -> Matrix {
+pub fn FloatMatrix.exact(self) -> Matrix {
   Matrix.of_floats([[@x.x, @x.y, @x.z], [@y.x, @y.y, @y.z], [@w.x, @w.y, @w.z]])
 }
 

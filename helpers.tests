@@ -36,13 +36,14 @@ pub fn random_point(edit rng: random.Rng, reach: F64) -> Point {
   point(rng.float() * 2 - 1, rng.float() * 2 - 1) * reach
 }
 
-pub type Rows = [[F64; 3]; 3]
+// A matrix as callers give it, by rows.
+pub type Entries = [[F64; 3]; 3]
 
-pub fn random_rows(draw: fn() -> F64) -> Rows {
+pub fn random_rows(draw: fn() -> F64) -> Entries {
   [[draw(), draw(), draw()], [draw(), draw(), draw()], [draw(), draw(), draw()]]
 }
 
-pub fn times(rows: Rows, factor: F64) -> Rows {
+pub fn times(rows: Entries, factor: F64) -> Entries {
   var scaled = rows
   for edit row in scaled {
     for edit entry in row { entry *= factor }

@@ -15,7 +15,7 @@
 // A map that matches every pair exactly needs none of them.
 import vectors { Vec3 }
 import ./corners
-import ./frames { Axes, Frame, Rows }
+import ./frames { Axes, Frame, FloatMatrix }
 import ./pairs { Pair }
 import ./problems { Problem, Trial, rounding_share }
 import ./shapes { Point, point }
@@ -24,7 +24,7 @@ import ./shapes { Point, point }
 pub type Outlook = hopeless | doubtful | likely
 
 // Takes the trial that a descent ended on, and its map.
-pub fn outlook(problem: Problem, trial: Trial, rows: Rows, has_converged: Bool) -> Outlook {
+pub fn outlook(problem: Problem, trial: Trial, rows: FloatMatrix, has_converged: Bool) -> Outlook {
   if not (has_converged and rows.is_finite()) { return :hopeless }
   if is_flat(problem, trial) { return :hopeless }
   if is_steep(problem, rows) { :doubtful } else { :likely }
@@ -43,7 +43,7 @@ fn is_flat(problem: Problem, trial: Trial) -> Bool {
 
 // Whether one source is a million times nearer to the horizon than another. Such a minimum may be
 // real, but it's more often a dip that rounding made.
-fn is_steep(problem: Problem, rows: Rows) -> Bool {
+fn is_steep(problem: Problem, rows: FloatMatrix) -> Bool {
   var least = F64.infinity(), most = 0.0
   for pair in problem.pairs {
     weight = rows.w.dot(Vec3.of(problem.source.apply(pair.source), 1))

@@ -8,7 +8,7 @@
 
 pub module
 
-part choice, entries, every_set, fit, least_squares, lines, magnification, polygons
+part choice, every_set, fit, least_squares, lines, magnification, matrix_conversion, polygons
 
 import big { Integer }
 import ./algebra { is_invertible }
@@ -182,12 +182,8 @@ pub inline fn Homography.map_point(self, at: Point) -> Point? fails NumberError 
   }
 }
 
-// Returns the map's matrix by rows, for a shader or another library. It multiplies the column
-// (x, y, 1), and the product's last part is positive in front of the horizon. The bottom right
-// entry is 1, or -1 if the origin is beyond the horizon, or 0 if it's on it. In that case, the
-// larger of the bottom row's other entries is 1 or -1.
-pub fn Homography.matrix(self) -> [[F64; 3]; 3] fails NumberError {
-  horizon = @horizon_row()
-  unit = if horizon.w.is_zero() { horizon.largest_of_x_and_y() } else { horizon.w.abs() }
-  [@exact.x.divided(unit), @exact.y.divided(unit), horizon.divided(unit)]
+// Like `map_point`, but also returns none if the point isn't finite or no float holds its image.
+// Polygons and fits use this, since they carry on without such a point.
+fn Homography.position(self, at: Point) -> Point? {
+  @map_point(at) catch _ { none }
 }

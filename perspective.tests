@@ -110,38 +110,6 @@ test "a chain that squeezes the plane far past any float can still be undone" {
   expect chain.map_point(point(1, 3)) == point(1, 3)
 }
 
-test "the matrix is scaled by its last entry, and keeps its sign" {
-  expect Homography.identity().matrix() == [[1, 0, 0], [0, 1, 0], [0, 0, 1]]
-  expect Homography.between(road, square).matrix()
-    == [[0.125, -0.125, 0.5], [0, 0.25, 0], [0, -0.25, 1]]
-  expect Homography.between(moved(road, p => p - point(0, 4)), square).matrix()[2] == [0, -1, 0]
-  expect Homography.between(moved(road, p => p - point(0, 6)), square).matrix()[2] == [0, -0.5, -1]
-}
-
-test "if the origin is on the horizon, the larger of the bottom row's other entries is 1 or -1" {
-  // Each of these turns and scales the source, and so its horizon, which runs through the origin.
-  (x_axis, bottom) = each(
-    (point(0, 1), [1.0, 0.0, 0.0]),
-    (point(1, 2), [1.0, -0.5, 0.0]),
-    (point(1, -2), [-1.0, -0.5, 0.0]),
-    (point(-2, 1), [0.5, 1.0, 0.0]),
-  )
-
-  turned = moved(road, p => x_axis * p.x + point(-x_axis.y, x_axis.x) * (p.y - 4))
-  expect Homography.between(turned, square).matrix()[2] == bottom
-}
-
-test "the matrix takes points where the map does" (seed: u32) {
-  var rng = random.new(seed)
-  (source, target) = (random_corners(edit rng), random_corners(edit rng))
-  rows = Homography.between(source, target).matrix()
-  for index, corner in source {
-    [x, y, w] = rows.map(row => row[0] * corner.x + row[1] * corner.y + row[2])
-      else panic("there are three rows")
-    expect w > 0 and (point(x, y) / w - target[index]).length() < 1e-9
-  }
-}
-
 test "the messages say what's wrong with a number" {
   expect "{NumberError.not_finite}" == "a coordinate is NaN or infinite"
   expect "{NumberError.too_large}" == "the answer is too large for a 64-bit float"

@@ -82,7 +82,8 @@ pub fn Homography.map_segment_within(self, segment: Segment, window: Window) -> 
   Segment { from: @visible_image(from), to: @visible_image(to) }
 }
 
-// Returns none unless every vertex has a position.
+// Returns none unless every vertex has a position. The shape is then trimmed, which refuses a
+// vertex that isn't finite.
 fn Homography.map_vertices(self, polygon: [Point]) -> List<Point>? {
   claim if result is some(images) { @takes(polygon, images) }
   claim if result is none { polygon.any(vertex => @position(vertex) is none) }
@@ -91,11 +92,6 @@ fn Homography.map_vertices(self, polygon: [Point]) -> List<Point>? {
   for vertex in polygon { images.push(try @position(vertex)) }
 
   images
-}
-
-// A vertex without a position sends its shape to be trimmed, which refuses one that isn't finite.
-fn Homography.position(self, at: Point) -> Point? {
-  @map_point(at) catch _ { none }
 }
 
 // Whether there's one image for each vertex, in the same order.

@@ -6,11 +6,11 @@ import random
 import ../helpers { four }
 
 data Cell { x: Int, y: Int }
-type Rows = [[Int; 3]; 3]
+type IntMatrix = [[Int; 3]; 3]
 
 fn Cell.point(self) -> Point { point(F64(@x), F64(@y)) }
 
-fn from_unit_square(corners: [Cell; 4]) -> Rows {
+fn from_unit_square(corners: [Cell; 4]) -> IntMatrix {
   [a, b, c, d] = corners
   (sum_x, sum_y) = (a.x - b.x + c.x - d.x, a.y - b.y + c.y - d.y)
   divisor = (b.x - c.x) * (d.y - c.y) - (d.x - c.x) * (b.y - c.y)

@@ -1,4 +1,4 @@
-// Making a map from the nine entries of its matrix.
+// Converting a map to the nine floats of its matrix, and back.
 part of perspective
 
 pub type MatrixError =
@@ -16,6 +16,16 @@ pub MatrixError is Shown {
       :point_on_horizon => "the visible point is on the matrix's horizon"
     }
   }
+}
+
+// Returns the map's matrix by rows, for a shader or another library. It multiplies the column
+// (x, y, 1), and the product's last part is positive in front of the horizon. The bottom right
+// entry is 1, or -1 if the origin is beyond the horizon, or 0 if it's on it. In that case, the
+// larger of the bottom row's other entries is 1 or -1.
+pub fn Homography.matrix(self) -> [[F64; 3]; 3] fails NumberError {
+  horizon = @horizon_row()
+  unit = if horizon.w.is_zero() { horizon.largest_of_x_and_y() } else { horizon.w.abs() }
+  [@exact.x.divided(unit), @exact.y.divided(unit), horizon.divided(unit)]
 }
 
 // Returns the map that a matrix describes, with its rows laid out as `matrix()` gives them and

@@ -1,13 +1,45 @@
-// Maps that are made from the entries of a matrix.
+// A map's matrix, and maps that are made from one.
 import perspective { Homography, Line, MatrixError, Point, Segment, Window, point }
 import random
-import ../helpers { Rows, random_corners, moved, square, times }
+import ../helpers { Entries, random_corners, moved, road, square, times }
 
 // This takes (x, y) to (12x, 12y) / (1 + x), so its horizon is x = -1.
-const tilt: Rows = [[12, 0, 0], [0, 12, 0], [1, 0, 1]]
+const tilt: Entries = [[12, 0, 0], [0, 12, 0], [1, 0, 1]]
 
 fn is_near(image: Point?, expected: Point, within: F64) -> Bool {
   image is some(at) and (at - expected).length() < within
+}
+
+test "the matrix is scaled by its last entry, and keeps its sign" {
+  expect Homography.identity().matrix() == [[1, 0, 0], [0, 1, 0], [0, 0, 1]]
+  expect Homography.between(road, square).matrix()
+    == [[0.125, -0.125, 0.5], [0, 0.25, 0], [0, -0.25, 1]]
+  expect Homography.between(moved(road, p => p - point(0, 4)), square).matrix()[2] == [0, -1, 0]
+  expect Homography.between(moved(road, p => p - point(0, 6)), square).matrix()[2] == [0, -0.5, -1]
+}
+
+test "if the origin is on the horizon, the larger of the bottom row's other entries is 1 or -1" {
+  // Each of these turns and scales the source, and so its horizon, which runs through the origin.
+  (x_axis, bottom) = each(
+    (point(0, 1), [1.0, 0.0, 0.0]),
+    (point(1, 2), [1.0, -0.5, 0.0]),
+    (point(1, -2), [-1.0, -0.5, 0.0]),
+    (point(-2, 1), [0.5, 1.0, 0.0]),
+  )
+
+  turned = moved(road, p => x_axis * p.x + point(-x_axis.y, x_axis.x) * (p.y - 4))
+  expect Homography.between(turned, square).matrix()[2] == bottom
+}
+
+test "the matrix takes points where the map does" (seed: u32) {
+  var rng = random.new(seed)
+  (source, target) = (random_corners(edit rng), random_corners(edit rng))
+  rows = Homography.between(source, target).matrix()
+  for index, corner in source {
+    [x, y, w] = rows.map(row => row[0] * corner.x + row[1] * corner.y + row[2])
+      else panic("there are three rows")
+    expect w > 0 and (point(x, y) / w - target[index]).length() < 1e-9
+  }
 }
 
 test "a matrix gives the same map as corners that it matches, and comes back out" {
@@ -37,7 +69,7 @@ test "a visible point is in front, whatever the matrix's sign" {
 }
 
 test "another library's matrix needs a visible point if the origin is beyond the horizon" {
-  rows: Rows = [[-2.1, -1.05, 945], [0, -5.94, 1782], [0, -0.01, 1]]
+  rows: Entries = [[-2.1, -1.05, 945], [0, -5.94, 1782], [0, -0.01, 1]]
   map = Homography.from_matrix(rows, visible: point(400, 400))
   expect is_near(map.map_point(point(400, 400)), point(105, 198), 1e-9)
   expect is_near(map.map_point(point(600, 500)), point(210, 297), 1e-9)
@@ -53,7 +85,7 @@ test "a visible point's side is found exactly" {
     ([1e300, -2e300, 1.0], point(1e300, 1e300)),
   )
 
-  rows: Rows = [[1, 0, 0], [0, 0, 1], bottom]
+  rows: Entries = [[1, 0, 0], [0, 0, 1], bottom]
   expect Homography.from_matrix(rows, at) == Homography.from_matrix(times(rows, -1))
 }
 
@@ -140,7 +172,7 @@ test "a visible point on the horizon is refused" {
 }
 
 test "a matrix with no inverse is refused" {
-  rows: Rows = each(
+  rows: Entries = each(
     [[0, 0, 0], [0, 0, 0], [0, 0, 0]],
     [[1, 0, 0], [0, 1, 0], [0, 0, 0]],
     [[1, 0, 0], [0, 0, 0], [0, 0, 1]],

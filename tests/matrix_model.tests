@@ -3,7 +3,7 @@
 import big { Integer }
 import perspective { Homography, Point, point }
 import random
-import ../helpers { Rows, random_rows, times }
+import ../helpers { Entries, random_rows, times }
 
 // Every finite float is a whole number of 2^-1074.
 fn units(number: F64) -> Integer {
@@ -31,7 +31,7 @@ fn is_next_to(number: F64, dividend: Integer, divisor: Integer) -> Bool {
   units(below).mul(divisor).compare(exact) < 0 and exact.compare(units(above).mul(divisor)) < 0
 }
 
-fn expect_formula(map: Homography, rows: Rows, at: Point) {
+fn expect_formula(map: Homography, rows: Entries, at: Point) {
   (x, y, w) = (row_sum(rows[0], at), row_sum(rows[1], at), row_sum(rows[2], at))
   image = map.map_point(at) catch error {
     limit = units(F64.max_value()).mul(w)
