@@ -71,10 +71,6 @@ pub proof fn product_applies_both(first: Rows, second: Rows, a: Triple) {
   claim apply(product(first, second), a) == apply(second, apply(first, a))
 }
 
-pub proof fn adjugate_undoes(m: Rows, a: Triple) {
-  claim apply(adjugate(m), apply(m, a)) == scale(a, determinant(m.x, m.y, m.w))
-}
-
 pub proof fn determinants_multiply(m: Rows, a: Triple, b: Triple, c: Triple) {
   claim determinant(apply(m, a), apply(m, b), apply(m, c))
     == determinant(m.x, m.y, m.w) * determinant(a, b, c)
@@ -89,12 +85,6 @@ pub proof fn scaling_keeps_turns(a: Triple, b: Triple, c: Triple, i: Int, j: Int
 
   spec scaled = determinant(scale(a, i), scale(b, j), scale(c, k))
   claim (scaled > 0) == (determinant(a, b, c) > 0), (scaled < 0) == (determinant(a, b, c) < 0)
-}
-
-pub proof fn keeps_sign(factor: Int, n: Int) {
-  require factor > 0
-
-  claim (factor * n > 0) == (n > 0), (factor * n < 0) == (n < 0)
 }
 
 pub proof fn inverse_cancels(m: Rows) {

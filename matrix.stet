@@ -54,6 +54,15 @@ pub fn Matrix.apply(self, vector: Vector) -> Vector {
   Vector { x: @x.dot(vector), y: @y.dot(vector), w: @w.dot(vector) }
 }
 
+// Nothing calls this. It's the proof that every map keeps three points of a line in a line.
+pub proof fn straight_lines_stay_straight(matrix: Matrix, a: Vector, b: Vector, c: Vector) {
+  claim if turn(a, b, c).value() == 0 {
+    turn(matrix.apply(a), matrix.apply(b), matrix.apply(c)).value() == 0
+  }
+
+  algebra.determinants_multiply(matrix.value(), a.value(), b.value(), c.value())
+}
+
 // Returns the matrix that takes four points to four others, with all four in front.
 pub fn Matrix.matching(source: [Vector; 4], target: [Vector; 4]) -> Matrix {
   proved require quads.can_match(quads.of(source), quads.of(target))

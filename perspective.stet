@@ -14,7 +14,7 @@ import big { Integer }
 import ./algebra { is_invertible }
 import ./consensus
 import ./corners
-import ./descent { Estimate }
+import ./descent
 import ./exact { Vector, quotient, sign_of }
 import ./maps
 import ./matrix { Matrix }
