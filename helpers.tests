@@ -1,6 +1,7 @@
-// Shapes that the tests share.
+// Shapes, maps and checks that the tests share.
 import random
 import ./pairs { Pair }
+import ./perspective { Homography }
 import ./shapes { Point, point }
 
 pub const square = [point(0, 0), point(1, 0), point(1, 1), point(0, 1)]
@@ -21,6 +22,18 @@ pub fn four<T: Plain>(make: fn(Int) -> T) -> [T; 4] { [make(0), make(1), make(2)
 // A road that narrows into the distance. Flattening it to `square` divides by 1 - y / 4, so that
 // map's horizon is y = 4, and it takes (x, y) to ((x + 4 - y) / (8 - 2y), y / (4 - y)).
 pub const road = [point(-4, 0), point(4, 0), point(2, 2), point(-2, 2)]
+
+pub fn road_map() -> Homography { Homography.between(road, square) }
+
+// Returns a map that moves each of the square's corners a little.
+pub fn slight_step(edit rng: random.Rng) -> Homography {
+  Homography.between(square, moved(square, p => p + random_point(edit rng, 0.01)))
+}
+
+// Whether there's a position, and it's close to the expected one.
+pub fn lands_near(image: Point?, expected: Point, within: F64 = 1e-9) -> Bool {
+  image is some(at) and (at - expected).length() < within
+}
 
 // Returns four corners around a circle, in either direction, whose coordinates use all 53 bits.
 pub fn random_corners(edit rng: random.Rng) -> [Point; 4] {

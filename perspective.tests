@@ -1,5 +1,5 @@
 import random
-import ./helpers { moved, random_corners, random_point, road, square }
+import ./helpers { moved, random_corners, random_point, road, road_map, slight_step, square }
 
 test "the middle of a page is where its diagonals cross" {
   expect Homography.between(square, road).map_point(point(0.5, 0.5)) == point(0, 4.0 / 3.0)
@@ -22,7 +22,7 @@ test "a small shape far from the origin loses nothing" {
 }
 
 test "the last float before the horizon has a position, and none after it does" {
-  flatten = Homography.between(road, square)
+  flatten = road_map()
   expect flatten.map_point(point(0, F64.nextafter(4, 0))) == point(0.5, 9007199254740991)
   expect flatten.map_point(point(0, each(4, F64.nextafter(4, 5), 1e308))) is none
 }
@@ -34,7 +34,7 @@ test "the corners are in front even if the origin isn't" {
 }
 
 test "a NaN, an infinity or an answer that's too large is refused" {
-  flatten = Homography.between(road, square)
+  flatten = road_map()
   expect flatten.map_point(point(each(F64.nan(), F64.infinity()), 0)) fails :not_finite
   expect flatten.map_point(point(1e308, 3.99)) fails :too_large
 }
@@ -61,7 +61,7 @@ test "a composed map applies its own step first" {
 }
 
 test "a composed map has its own horizon" {
-  flatten = Homography.between(road, square)
+  flatten = road_map()
   sky = point(0, 9)
   expect flatten.map_point(sky) is none
   expect flatten.then(flatten.inverse()).map_point(sky) == sky
@@ -70,7 +70,7 @@ test "a composed map has its own horizon" {
 test "if no point can take both steps, a composed map may have no horizon and nothing in front" {
   below = [point(0, -2), point(1, -2), point(1, -3), point(0, -3)]
   sky = [point(2, 8), point(-2, 8), point(-1, 6), point(1, 6)]
-  both = Homography.between(road, square).then(Homography.between(below, sky))
+  both = road_map().then(Homography.between(below, sky))
   expect both.horizon() is none and both.matrix() == [[-0.5, 0, 0], [0, -1, 0], [0, 0, -1]]
   expect both.map_point(each(point(0, 0), point(0, 8), point(2, 8))) is none
 }
@@ -78,7 +78,7 @@ test "if no point can take both steps, a composed map may have no horizon and no
 test "a long chain stays short, and gives the exact chain's answers" {
   var rng = random.new(1), chain = Homography.identity(), unrounded = Matrix.identity()
   for _ in 0..60 {
-    step = Homography.between(square, moved(square, p => p + random_point(edit rng, 0.01)))
+    step = slight_step(edit rng)
     chain = chain.then(step)
     unrounded = unrounded.then(step.exact)
   }
@@ -90,21 +90,9 @@ test "a long chain stays short, and gives the exact chain's answers" {
   }
 }
 
-test "a long chain that's undone step by step leaves points where they were" {
-  var rng = random.new(2), chain = Homography.identity()
-  steps = List.filled_by(40, _ => {
-    Homography.between(square, moved(square, p => p + random_point(edit rng, 0.01)))
-  })
-
-  for step in steps { chain = chain.then(step) }
-  for step in reverse steps { chain = chain.then(step.inverse()) }
-  at = each(point(0, 0), point(0.1, -7), point(1e300, 1e-300))
-  expect chain.map_point(at) == at
-}
-
 test "a chain that squeezes the plane far past any float can still be undone" {
   squeeze = Homography.between(square, moved(square, p => point(p.x, p.y * 1e-300)))
-  var chain = Homography.between(road, square)
+  var chain = road_map()
   for _ in 0..8 { chain = chain.then(squeeze) }
   for _ in 0..8 { chain = chain.then(squeeze.inverse()) }
   expect chain.map_point(point(1, 3)) == point(1, 3)

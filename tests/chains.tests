@@ -1,19 +1,22 @@
 // A chain of maps that's long enough to be rounded has to answer every call as the exact one would.
 import perspective { Homography, Line, Point, Segment, Window, point }
 import random
-import ../helpers { moved, random_point, road, square }
+import ../helpers { moved, random_point, road, road_map, slight_step, square }
 
 // Returns a map that would be the identity, if it hadn't been rounded on the way.
 fn there_and_back(seed: u32) -> Homography {
   var rng = random.new(seed), chain = Homography.identity()
-  steps = List.filled_by(40, _ => {
-    Homography.between(square, moved(square, p => p + random_point(edit rng, 0.01)))
-  })
+  steps = List.filled_by(40, _ => slight_step(edit rng))
 
   for step in steps { chain = chain.then(step) }
   for step in reverse steps { chain = chain.then(step.inverse()) }
   expect chain != Homography.identity()
   chain
+}
+
+test "a long chain that's undone step by step leaves points where they were" {
+  at = each(point(0, 0), point(0.1, -7), point(1e300, 1e-300))
+  expect there_and_back(2).map_point(at) == at
 }
 
 // On this grid, many points are exactly on the horizon, and many lines run exactly along it.
@@ -41,7 +44,7 @@ test "a rounded chain answers every call as the exact map does" {
   chain = there_and_back(each(1, 2))
   exact = each(
     Homography.identity(),
-    Homography.between(road, square),
+    road_map(),
     Homography.between(moved(road, p => p - point(0, 4)), square),
     Homography.between(moved(road, p => point(p.x - p.y, p.x + p.y) / 2), square),
   )
@@ -74,7 +77,7 @@ test "a rounded chain trims shapes on the window's edges as the exact map does" 
   chain = there_and_back(u32(rng.below(100)))
   (exact, window) = each(
     (Homography.identity(), Window(point(0, -2), point(2, 2))),
-    (Homography.between(road, square), Window(point(0, 0), point(1, 1))),
+    (road_map(), Window(point(0, 0), point(1, 1))),
   )
 
   rounded = each(chain.then(exact), chain.then(exact.inverse()).inverse())
@@ -106,7 +109,7 @@ test "a rounded chain keeps a line that runs along the window's edge" {
 
 test "a rounded chain gives no position on the horizon, even if it then shrinks the plane" {
   shrink = Homography.between(square, moved(square, p => p * 1e-300))
-  var chain = there_and_back(each(1, 2)).then(Homography.between(road, square))
+  var chain = there_and_back(each(1, 2)).then(road_map())
   for _ in 0..2 { chain = chain.then(shrink) }
   for x in -5..=5 { expect chain.map_point(point(F64(x), 4)) is none }
 }

@@ -1,14 +1,14 @@
 // Pairs that are listed more than once count as one.
 import perspective { Homography, Pair, point }
 import random
-import ../helpers { four, noisy_pairs, pair, pitch, random_point }
-import ./fit_helpers { left_out, takes }
+import ../helpers { four, lands_near, noisy_pairs, pair, pitch, random_point }
+import ./fit_helpers { left_out }
 
 test "a wrong pair that's listed twice doesn't beat five good ones" {
   fit = Homography.fit(pitch[..5] + List.filled(2, pair(21, 11, 350, 150)), 3.0)
   expect left_out(fit) == [5, 6] and fit.root_mean_square.is_near(0.673, 0.002)
   expect fit.pairs[5..].all(one => one.miss is some(miss) and miss.is_near(336.337, 0.002))
-  expect takes(fit.map, point(94, 34), point(1497.038, 520.209))
+  expect lands_near(fit.map.map_point(point(94, 34)), point(1497.038, 520.209), 0.002)
 }
 
 test "many copies of a wrong pair don't get the good ones refused" {

@@ -1,7 +1,7 @@
 // Fits that keep every pair, and refusals.
 import perspective { Homography, Pair, Window, point }
-import ../helpers { four, grid, pair, pitch, square }
-import ./fit_helpers { has_misses, takes, with_targets_swapped }
+import ../helpers { four, grid, lands_near, pair, pitch, square }
+import ./fit_helpers { has_misses, with_targets_swapped }
 
 const page: List<Pair> = [
   pair(300, 200, 0, 0),
@@ -40,7 +40,7 @@ test "the pitch is fitted, in survey coordinates too" {
   fit = Homography.fit(pitch.map(one => Pair { ..one, source: one.source + offset }))
   expect has_misses(fit, [1.550, 0.563, 0.211, 0.514, 1.031, 1.431, 1.263, 0.620])
   expect fit.root_mean_square.is_near(1.007, 0.002)
-  expect takes(fit.map, point(94, 34) + offset, point(1500.814, 518.418))
+  expect lands_near(fit.map.map_point(point(94, 34) + offset), point(1500.814, 518.418), 0.002)
 }
 
 // At 1e15, floats are an eighth of a pixel apart, so the misses are rounded that much.

@@ -1,5 +1,5 @@
 // What the tests of fits share.
-import perspective { Fit, Homography, Pair, Point, point }
+import perspective { Fit, Homography, Pair, point }
 import random
 import ../helpers { pair, pitch, random_point }
 
@@ -11,10 +11,6 @@ pub const thirteen: List<Pair> = pitch + [
   pair(5.5, 43.16, 298, 600),
   pair(43.35, 34, 843, 519),
 ]
-
-pub fn takes(map: Homography, from: Point, to: Point) -> Bool {
-  map.map_point(from) is some(at) and (at - to).max_abs_component() <= 0.002
-}
 
 pub fn has_misses(fit: Fit, misses: [F64]) -> Bool {
   for index, one in fit.pairs {

@@ -1,30 +1,28 @@
 import perspective { Homography, Line, Point, Ray, Segment, ZeroDirection, point }
 import random
-import ../helpers { moved, random_corners, random_point, road, square }
-
-fn flatten() -> Homography { Homography.between(road, square) }
+import ../helpers { moved, random_corners, random_point, road, road_map, square }
 
 fn is_on(line: Line, at: Point) -> Bool {
   line.direction.cross(at - line.through).abs() <= 1e-14 * (1 + at.length())
 }
 
 test "a segment in front maps end to end, and one beyond the horizon is hidden" {
-  expect flatten().map_segment(Segment { from: road[2], to: road[0] })
+  expect road_map().map_segment(Segment { from: road[2], to: road[0] })
     == :whole(Segment { from: square[2], to: square[0] })
-  expect flatten().map_segment(Segment { from: point(0, 4), to: point(1, each(4, 9)) }) == :hidden
+  expect road_map().map_segment(Segment { from: point(0, 4), to: point(1, each(4, 9)) }) == :hidden
 }
 
 test "a segment with no length is whole in front, and hidden on the horizon" {
-  expect flatten().map_segment(Segment { from: point(0, 2), to: point(0, 2) })
+  expect road_map().map_segment(Segment { from: point(0, 2), to: point(0, 2) })
     == :whole(Segment { from: point(0.5, 1), to: point(0.5, 1) })
-  expect flatten().map_segment(Segment { from: point(0, 4), to: point(0, 4) }) == :hidden
+  expect road_map().map_segment(Segment { from: point(0, 4), to: point(0, 4) }) == :hidden
 }
 
 test "a segment that reaches the horizon runs off to infinity" {
   (near, far) = (point(0, 2), point(0, each(4, 9)))
   ray = Ray { from: point(0.5, 1), direction: point(0, 1) }
-  expect flatten().map_segment(Segment { from: near, to: far }) == :from_start(ray)
-  expect flatten().map_segment(Segment { from: far, to: near }) == :from_end(ray)
+  expect road_map().map_segment(Segment { from: near, to: far }) == :from_start(ray)
+  expect road_map().map_segment(Segment { from: far, to: near }) == :from_end(ray)
 }
 
 test "a ray runs through the images of what's in front of its segment" (seed: u32) {
@@ -43,9 +41,9 @@ test "a ray runs through the images of what's in front of its segment" (seed: u3
 }
 
 test "a line along the horizon is whole in front of it, and otherwise hidden" {
-  expect flatten().map_line(Line { through: point(7, 2), direction: point(-3, 0) })
+  expect road_map().map_line(Line { through: point(7, 2), direction: point(-3, 0) })
     == :whole(Line { through: point(0, 1), direction: point(-1, 0) })
-  expect flatten().map_line(Line { through: point(7, each(4, 5)), direction: point(1, 0) })
+  expect road_map().map_line(Line { through: point(7, each(4, 5)), direction: point(1, 0) })
     == :hidden
 }
 
@@ -99,15 +97,15 @@ test "the horizon has the front on its left, and the inverse's has the vanishing
 }
 
 test "only a map with perspective has a horizon" {
-  expect flatten().horizon() == Line { through: point(0, 4), direction: point(-1, 0) }
+  expect road_map().horizon() == Line { through: point(0, 4), direction: point(-1, 0) }
   shear = Homography.between(square, moved(square, p => point(p.x + p.y, p.y * 3)))
   expect shear.horizon() is none and shear.vanishing_point(point(1, 2)) is none
 }
 
 test "a direction that's zero, or a number that isn't finite, is refused" {
   (zero, nan) = (point(0, 0), point(F64.nan(), 0))
-  expect flatten().vanishing_point(zero) fails ZeroDirection {}
-  expect flatten().map_line(Line { through: zero, direction: zero }) fails ZeroDirection {}
-  expect flatten().vanishing_point(nan) fails :not_finite
-  expect flatten().map_segment(Segment { from: point(0, 9), to: nan }) fails :not_finite
+  expect road_map().vanishing_point(zero) fails ZeroDirection {}
+  expect road_map().map_line(Line { through: zero, direction: zero }) fails ZeroDirection {}
+  expect road_map().vanishing_point(nan) fails :not_finite
+  expect road_map().map_segment(Segment { from: point(0, 9), to: nan }) fails :not_finite
 }

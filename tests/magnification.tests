@@ -1,7 +1,7 @@
 import math
 import perspective { Homography, Magnification, point }
 import random
-import ../helpers { moved, random_corners, road, square }
+import ../helpers { moved, random_corners, road_map, square }
 
 fn stretch(x: F64, y: F64) -> Homography {
   Homography.between(square, moved(square, p => point(p.x * x, p.y * y)))
@@ -29,7 +29,7 @@ test "a rotation stretches evenly, and rounding never puts the least stretch abo
 }
 
 test "magnification grows toward the horizon, and ends there" {
-  flatten = Homography.between(road, square)
+  flatten = road_map()
   expect flatten.magnification(point(0, 3))
     == Magnification { area: 2, most: 4, least: 0.5, is_mirrored: false }
   expect flatten.magnification(point(0, each(4, 5))) is none

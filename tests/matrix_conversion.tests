@@ -1,19 +1,14 @@
 // A map's matrix, and maps that are made from one.
 import perspective { Homography, Line, MatrixError, Point, Segment, Window, point }
 import random
-import ../helpers { Entries, random_corners, moved, road, square, times }
+import ../helpers { Entries, lands_near, moved, random_corners, road, road_map, square, times }
 
 // This takes (x, y) to (12x, 12y) / (1 + x), so its horizon is x = -1.
 const tilt: Entries = [[12, 0, 0], [0, 12, 0], [1, 0, 1]]
 
-fn is_near(image: Point?, expected: Point, within: F64) -> Bool {
-  image is some(at) and (at - expected).length() < within
-}
-
 test "the matrix is scaled by its last entry, and keeps its sign" {
   expect Homography.identity().matrix() == [[1, 0, 0], [0, 1, 0], [0, 0, 1]]
-  expect Homography.between(road, square).matrix()
-    == [[0.125, -0.125, 0.5], [0, 0.25, 0], [0, -0.25, 1]]
+  expect road_map().matrix() == [[0.125, -0.125, 0.5], [0, 0.25, 0], [0, -0.25, 1]]
   expect Homography.between(moved(road, p => p - point(0, 4)), square).matrix()[2] == [0, -1, 0]
   expect Homography.between(moved(road, p => p - point(0, 6)), square).matrix()[2] == [0, -0.5, -1]
 }
@@ -71,8 +66,8 @@ test "a visible point is in front, whatever the matrix's sign" {
 test "another library's matrix needs a visible point if the origin is beyond the horizon" {
   rows: Entries = [[-2.1, -1.05, 945], [0, -5.94, 1782], [0, -0.01, 1]]
   map = Homography.from_matrix(rows, visible: point(400, 400))
-  expect is_near(map.map_point(point(400, 400)), point(105, 198), 1e-9)
-  expect is_near(map.map_point(point(600, 500)), point(210, 297), 1e-9)
+  expect lands_near(map.map_point(point(400, 400)), point(105, 198))
+  expect lands_near(map.map_point(point(600, 500)), point(210, 297))
   expect map.map_point(point(400, 50)) is none
   expect Homography.from_matrix(rows).map_point(point(400, 400)) is none
 }
@@ -100,7 +95,7 @@ test "a map far from the origin survives being saved and loaded" {
   pixels = [point(421, 299), point(959, 301), point(961, 900), point(19, 901)]
   loaded = Homography.from_matrix(Homography.between(field, pixels).matrix())
   for index, corner in field {
-    expect is_near(loaded.map_point(corner), pixels[index], 1e-6)
+    expect lands_near(loaded.map_point(corner), pixels[index], 1e-6)
   }
 }
 
@@ -108,9 +103,7 @@ test "a loaded map is close to the saved one, and has the same side in front" (s
   var rng = random.new(seed)
   (source, target) = (random_corners(edit rng), random_corners(edit rng))
   loaded = Homography.from_matrix(Homography.between(source, target).matrix())
-  for index, corner in source {
-    expect is_near(loaded.map_point(corner), target[index], 1e-9)
-  }
+  for index, corner in source { expect lands_near(loaded.map_point(corner), target[index]) }
 }
 
 test "a map whose entries no float holds still maps points, but can't be saved" {
@@ -125,7 +118,7 @@ test "a map whose entries no float holds still maps points, but can't be saved" 
 
 test "entries may differ in size by any amount" {
   map = Homography.from_matrix([[1e300, 0, 0], [0, 1e-300, 0], [0, 0, 1]])
-  expect is_near(map.map_point(point(1e-300, 1e300)), point(1, 1), 1e-9)
+  expect lands_near(map.map_point(point(1e-300, 1e300)), point(1, 1))
 }
 
 test "a matrix that swaps the axes is mirrored, and has no horizon" {

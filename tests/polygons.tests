@@ -1,29 +1,27 @@
 import perspective { EmptyWindow, Homography, NumberError, Point, Segment, Window, point }
 import random
-import ../helpers { moved, random_corners, random_point, road, square, winding }
-
-fn flatten() -> Homography { Homography.between(road, square) }
+import ../helpers { moved, random_corners, random_point, road, road_map, square, winding }
 
 fn window() -> Window { Window(point(-1, -1), point(2, 3)) }
 
 test "a polygon in front keeps every vertex in order, even a repeated one or one out of view" {
-  expect flatten().map_polygon([road[2], road[2], point(0, 2), road[3], point(99, 3)], window())
+  expect road_map().map_polygon([road[2], road[2], point(0, 2), road[3], point(99, 3)], window())
     == :whole([square[2], square[2], point(0.5, 1), square[3], point(50, 3)])
-  expect flatten().map_polygon([], window()) == :whole([])
+  expect road_map().map_polygon([], window()) == :whole([])
 }
 
 test "a polygon of one or two vertices is whole if it's all in front, and otherwise hidden" {
   (near, sky) = (point(0, 2), point(0, 9))
-  expect flatten().map_polygon([near], window()) == :whole([point(0.5, 1)])
-  expect flatten().map_polygon([near, road[1]], window()) == :whole([point(0.5, 1), point(1, 0)])
-  expect flatten().map_polygon([near, sky], window()) == :hidden
-  expect flatten().map_polygon([sky], window()) == :hidden
+  expect road_map().map_polygon([near], window()) == :whole([point(0.5, 1)])
+  expect road_map().map_polygon([near, road[1]], window()) == :whole([point(0.5, 1), point(1, 0)])
+  expect road_map().map_polygon([near, sky], window()) == :hidden
+  expect road_map().map_polygon([sky], window()) == :hidden
 }
 
 test "a road that reaches the horizon is trimmed to the window" {
   to_horizon = [road[0], road[1], point(0, 4)]
   past_horizon = [road[0], road[1], point(-4, 8), point(4, 8)]
-  expect flatten().map_polygon(each(copy to_horizon[..], copy past_horizon[..]), window())
+  expect road_map().map_polygon(each(copy to_horizon[..], copy past_horizon[..]), window())
     == :trimmed([[point(0, 3), point(0, 0), point(1, 0), point(1, 3)]])
 }
 
@@ -31,19 +29,19 @@ test "a polygon that covers everything becomes the window" {
   size = each(1e4, 1e308)
   everything = moved(square, p => (p - 0.5) * size)
   view = Window(point(-1, 0), point(2, 3))
-  expect flatten().map_polygon(everything, view) is :trimmed([corners])
+  expect road_map().map_polygon(everything, view) is :trimmed([corners])
     and corners.size == 4
     and [point(-1, 0), point(2, 0), point(2, 3), point(-1, 3)].all(corner => corners.has(corner))
 }
 
 test "a polygon beyond the horizon, or that crosses it out of view, is hidden" {
-  expect flatten().map_polygon([point(0, 4), point(9, 9), point(-9, 9)], window()) == :hidden
-  expect flatten().map_polygon([point(90, 0), point(99, 0), point(99, 9)], window()) == :hidden
+  expect road_map().map_polygon([point(0, 4), point(9, 9), point(-9, 9)], window()) == :hidden
+  expect road_map().map_polygon([point(90, 0), point(99, 0), point(99, 9)], window()) == :hidden
 }
 
 test "two legs that join beyond the horizon are two pieces" {
   legs = [point(-4, 0), point(-2, 0), point(0, 5), point(2, 0), point(4, 0), point(0, 6)]
-  expect flatten().map_polygon(legs, window()).pieces().size == 2
+  expect road_map().map_polygon(legs, window()).pieces().size == 2
 }
 
 test "a hole that touches the outline on the window's edge isn't made a piece of its own" {
@@ -56,7 +54,7 @@ test "a hole that touches the outline on the window's edge isn't made a piece of
 }
 
 test "a polygon that goes further than a float can is trimmed" {
-  expect flatten().map_polygon([road[0], road[1], point(1e308, 3.99)], window()) is :trimmed(_)
+  expect road_map().map_polygon([road[0], road[1], point(1e308, 3.99)], window()) is :trimmed(_)
 }
 
 test "vertices that are repeated, or that rounding merges, are given once" {
@@ -81,7 +79,7 @@ test "a piece that rounding collapses to an edge is dropped" {
 
 test "a vertex that isn't finite is refused, even after one beyond the horizon" {
   polygon = [point(0, each(0, 9)), road[0], point(F64.nan(), 0)]
-  expect flatten().map_polygon(polygon, window()) fails :not_finite
+  expect road_map().map_polygon(polygon, window()) fails :not_finite
 }
 
 test "a window takes its corners in either order, and needs an area" {
@@ -94,24 +92,25 @@ test "a window takes its corners in either order, and needs an area" {
 }
 
 test "within a window, a polygon that touches its edges is whole, and one that leaves is trimmed" {
-  expect flatten().map_polygon_within(road, Window(square[0], square[2])) == :whole(copy square[..])
-  expect flatten().map_polygon_within(road, Window(point(0, 0), point(1, 0.5)))
+  expect road_map().map_polygon_within(road, Window(square[0], square[2]))
+    == :whole(copy square[..])
+  expect road_map().map_polygon_within(road, Window(point(0, 0), point(1, 0.5)))
     == :trimmed([[point(0, 0.5), point(0, 0), point(1, 0), point(1, 0.5)]])
-  expect flatten().map_polygon_within(road, Window(point(1, 0), point(2, 1))) == :hidden
+  expect road_map().map_polygon_within(road, Window(point(1, 0), point(2, 1))) == :hidden
 }
 
 test "within a window, a segment is cut at either end, and keeps its direction" {
   (behind, near, sky) = (point(0, -12), point(0, 2), point(0, 9))
   view = Window(point(0, 0), point(1, 3))
-  expect flatten().map_segment_within(Segment { from: road[0], to: near }, view)
+  expect road_map().map_segment_within(Segment { from: road[0], to: near }, view)
     == Segment { from: point(0, 0), to: point(0.5, 1) }
-  expect flatten().map_segment_within(Segment { from: near, to: sky }, view)
+  expect road_map().map_segment_within(Segment { from: near, to: sky }, view)
     == Segment { from: point(0.5, 1), to: point(0.5, 3) }
-  expect flatten().map_segment_within(Segment { from: sky, to: behind }, view)
+  expect road_map().map_segment_within(Segment { from: sky, to: behind }, view)
     == Segment { from: point(0.5, 3), to: point(0.5, 0) }
-  expect flatten().map_segment_within(Segment { from: road[0], to: point(0, 4) }, view)
+  expect road_map().map_segment_within(Segment { from: road[0], to: point(0, 4) }, view)
     == Segment { from: point(0, 0), to: point(0, 3) }
-  expect flatten().map_segment_within(Segment { from: point(0, 4), to: sky }, view) is none
+  expect road_map().map_segment_within(Segment { from: point(0, 4), to: sky }, view) is none
 }
 
 test "where a shape only touches the window's corner, a segment is a spot and a polygon is hidden" {
@@ -162,7 +161,12 @@ test "outlines on a coarse grid cover what they did" (seed: u32) {
   var rng = random.new(seed)
   polygon = [point(F64(rng.below(9)) - 4, 4)]
     + List.filled_by(2 + rng.below(10), _ => point(F64(rng.below(9)) - 4, F64(rng.below(6))))
-  expect_same_cover(flatten(), polygon, flatten().map_polygon(polygon, window()).pieces(), edit rng)
+  expect_same_cover(
+    road_map(),
+    polygon,
+    road_map().map_polygon(polygon, window()).pieces(),
+    edit rng,
+  )
 }
 
 test "a trimmed segment has the points whose images are in the window, and no others" (seed: u32) {

@@ -1,8 +1,8 @@
 // Marks in a near row and a far row, with wrong clicks among them.
 import perspective { Homography, Pair, point }
 import random
-import ../helpers { pair }
-import ./fit_helpers { expect_truthful, left_out, road_clicks, takes }
+import ../helpers { lands_near, pair }
+import ./fit_helpers { expect_truthful, left_out, road_clicks }
 
 // Each mark is its x in the source, and its click.
 fn row(y: F64, marks: [(F64, F64, F64)]) -> List<Pair> {
@@ -14,7 +14,7 @@ test "one wrong click doesn't get exact marks called wrong" {
   far = row(100, [(0, 950, 300), (3, 953, 301), (4, 953, 300), (13, 1364, 871)])
   fit = Homography.fit(near + far, 3.0)
   expect left_out(fit) == [7] and fit.root_mean_square.is_near(0.380, 0.002)
-  expect takes(fit.map, point(10, 0), point(960.002, 1000))
+  expect lands_near(fit.map.map_point(point(10, 0)), point(960.002, 1000), 0.002)
 }
 
 test "one wrong click doesn't get five good ones refused" {

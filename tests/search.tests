@@ -1,8 +1,8 @@
 // Fits with a tolerance, and too many pairs to try every set of.
 import perspective { Homography, Pair, point }
 import random
-import ../helpers { noisy_pairs, pair, random_point }
-import ./fit_helpers { expect_truthful, left_out, takes }
+import ../helpers { lands_near, noisy_pairs, pair, random_point }
+import ./fit_helpers { expect_truthful, left_out }
 
 test "of ten thousand pairs, just the 4,000 wrong ones are left out" {
   set_time_limit(120s)
@@ -14,7 +14,7 @@ test "of ten thousand pairs, just the 4,000 wrong ones are left out" {
 
   fit = Homography.fit(pairs, 1.0)
   expect left_out(fit) == List.filled_by(10_000, i => i).filter(i => i % 5 < 2)
-  expect takes(fit.map, point(50, 25), point(400, 200))
+  expect lands_near(fit.map.map_point(point(50, 25)), point(400, 200), 0.002)
 }
 
 type Fault = scattered | shifted | all_zero | huge
@@ -65,7 +65,7 @@ test "the few pairs that pin the map down are found among many in a line, or at 
   pairs = mostly_along_a_line(i => if is_line { F64(i) } else { F64(i % 2) * 1000 + F64(i) * 1e-9 })
   fit = Homography.fit(pairs, 0.5)
   expect left_out(fit) == List.filled_by(334, i => 3 * i)
-  expect takes(fit.map, point(100, 100), point(200, 200))
+  expect lands_near(fit.map.map_point(point(100, 100)), point(200, 200), 0.002)
 }
 
 test "copies of good pairs don't make a majority" {

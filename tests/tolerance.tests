@@ -1,9 +1,9 @@
 // Fits that leave wrong pairs out.
 import perspective { Homography, Pair, point }
 import random
-import ../helpers { grid, noisy_pairs, pair, pitch, random_point }
+import ../helpers { grid, lands_near, noisy_pairs, pair, pitch, random_point }
 import ./fit_helpers {
-  expect_truthful, has_misses, left_out, road_clicks, takes, thirteen, with_targets_swapped,
+  expect_truthful, has_misses, left_out, road_clicks, thirteen, with_targets_swapped,
 }
 
 test "two swapped marks on the pitch are left out" {
@@ -13,7 +13,7 @@ test "two swapped marks on the pitch are left out" {
   expect left_out(fit) == [4, 6]
   expect has_misses(fit, [0.482, 0.862, 0.114, 0.870, 198.723, 1.295, 195.607, 0.450])
   expect fit.root_mean_square.is_near(0.777, 0.002)
-  expect takes(fit.map, point(94, 34), point(1499.523, 518.698))
+  expect lands_near(fit.map.map_point(point(94, 34)), point(1499.523, 518.698), 0.002)
 }
 
 test "a pair has no miss beyond the horizon or on it, or if no float holds its image or its miss" {
