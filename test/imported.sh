@@ -1,23 +1,35 @@
 #!/bin/sh
-# A program that imports the package proves the claims that its calls reach, with a shorter search
-# and without proofs/found/. So a proof that's only slow here can fail there.
+# Follows README.md from an empty folder, and checks that each example prints what the page shows.
+#
+# Each is also proved. A program that imports the package proves the claims that its calls reach,
+# with a shorter search and without proofs/found/. So a proof that's only slow here can fail there.
 set -eu
 package=$PWD
 work=$(mktemp -d)
 trap 'rm -rf "$work"' EXIT
-cd "$work"
-stet new app tool empty
-cd app
-stet add "$package" local/perspective
-rm -f src/*.tests
+mkdir "$work/app"
+cd "$work/app"
 
-example() {
-  awk -v wanted="$1" '/^```$/ { on = 0 } on; /^```stet$/ { on = ++seen == wanted }' \
-    "$package/README.md"
+# Prints one of the page's blocks, given its language and its number among those.
+block() {
+  awk -v fence='```'"$1" -v wanted="$2" \
+    '/^```$/ { on = 0 } on; $0 == fence { on = ++seen == wanted }' "$package/README.md"
 }
 
-# The first program is README.md's first example, with the calls that it leaves out.
-example 1 | sed '$d' > src/main.stet
+block sh 1 | sed 's/PATH_TO_THIS_PACKAGE/"$package"/' > "$work/start.sh"
+. "$work/start.sh"
+
+examples=$(grep -c '^```stet$' "$package/README.md")
+for number in $(seq "$examples"); do
+  block stet "$number" > src/main.stet
+  if grep -q '^import io$' src/main.stet; then stet needs src/main.stet --fix; fi
+  stet prove
+  stet run > "$work/printed"
+  block text "$number" | diff - "$work/printed"
+done
+
+# This is the first example again, with the calls that the page leaves out.
+block stet 1 | sed '$d' > src/main.stet
 cat >> src/main.stet <<'END'
 
   segment = perspective.Segment { from: shadow[0], to: shadow[2] }
@@ -27,18 +39,3 @@ cat >> src/main.stet <<'END'
 }
 END
 stet prove
-
-# The second is its fit.
-example 2 > src/main.stet
-stet prove
-
-# The others make maps from matrices, and have to print what their comments say.
-example 3 > src/main.stet
-stet needs src/main.stet --fix  # This lets the program save its file.
-stet prove
-test "$(stet run src/main.stet)" = "105.000000, 198.000000"
-
-example 4 > src/main.stet
-stet prove
-test "$(stet run src/main.stet)" = "210, 297
-beyond the horizon"
